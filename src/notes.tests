@@ -1,0 +1,39 @@
+test "each kind of line is read" {
+  expect parse("begin sync phone") == :begin("sync phone")
+  expect parse("end sync phone\r") == :end("sync phone")
+  expect parse("note  retry 3 ") == :remark("retry 3")
+  expect parse("battery 0") == :battery(Battery { percent: 0, power: :discharging })
+  expect parse("battery 100 charging") == :battery(Battery { percent: 100, power: :charging })
+  expect parse("shutdown") == :shutdown
+  expect parse(" \r") is none
+}
+
+test "a line that makes no sense is kept as it is" {
+  line = each("begin", "battery 101", "battery -1", "battery 5 full", "shutdown now", "hello")
+  expect parse(line) is some(:unrecognized(text)) and text == line
+}
+
+test "a long label is cut between characters" {
+  expect parse("begin x{"é".repeat(200)}") is some(:begin(text)) and text == "x{"é".repeat(23)}"
+}
+
+test "a line that was cut off isn't believed" {
+  var parser = Parser.new()
+  expect parser.feed("begin a\nbattery 1") == [:begin("a")]
+  expect parser.finish() == :unrecognized("battery 1")
+}
+
+test "an endless line takes no more memory, and the next one is read" {
+  var parser = Parser.new()
+  expect parser.feed("note {"x".repeat(10_000)}").is_empty()
+  expect parser.line.size == max_line_bytes
+  expect parser.feed("\nshutdown\n") is [:remark(_), :shutdown]
+}
+
+test "it doesn't matter where the chunks end" (noise: List<u8>, position: u16) {
+  input = concat(["begin a\n", noise, "\nend a\n"])
+  cut = Int(position) % input.size
+  var whole = Parser.new(), pieces = Parser.new()
+  first = pieces.feed(input[..cut])
+  expect first + pieces.feed(input[cut..]) == whole.feed(input)
+}
