@@ -1,0 +1,38 @@
+// Reconstructs what a run was doing from the notes that it left.
+import bytes { Bytes }
+import ./notes { Battery, Label, Note }
+
+// The notes of one run that survived, oldest first.
+pub data Trace {
+  notes: List<Note> = [],
+  // A slot couldn't be read, or a note that should have survived is missing.
+  is_damaged: Bool = false,
+  // How many activities had to give up their slots before they had ended.
+  forgotten: Size = 0,
+}
+
+pub Trace is Bytes
+
+pub data Activity { label: Label, since: Duration }
+pub data Reading { battery: Battery, at: Duration }
+
+fn Trace.is_closed(self, begin: Note) -> Bool { @notes.any(note => note.closes == begin.number) }
+
+// Returns the activities that began and didn't end, oldest first.
+pub fn Trace.unfinished(self) -> List<Activity> {
+  @notes.filter_map(note => if note.event is :begin(label) and not @is_closed(note) {
+    Activity { label, since: note.at }
+  } else {
+    none
+  })
+}
+
+pub fn Trace.last_reading(self) -> Reading? {
+  note = try @notes.last_where(each => each.event is :battery(_))
+  if note.event is :battery(battery) { Reading { battery, at: note.at } } else { none }
+}
+
+// A program that begins something after its shutdown mark has evidently changed its mind.
+pub fn Trace.has_shutdown_mark(self) -> Bool {
+  @notes.last_where(note => note.event is :shutdown | :begin(_))?.event == :shutdown
+}
