@@ -1,0 +1,124 @@
+// Counts ended runs in groups of similar incidents, and keeps a fixed number of examples of them.
+import bytes { Bytes }
+import ./ending { Cause, Ending }
+import ./notes { Label }
+import ./trace { Trace }
+
+// How many examples there's room for. The least of these still has one for each cause.
+pub type Capacity = Int where 8 <= it <= 256
+
+// What the incidents of one group have in common.
+pub data Signature { ending: Ending, activity: Label? = none }
+
+// `started_at` is none for a run that died before it could write that down.
+pub data Example { run: Size, started_at: Moment? = none, trace: Trace = Trace {} }
+
+pub data Group {
+  signature: Signature,
+  count: Size,
+  last_run: Size,
+  first: Example,
+  latest: Example? = none,  // This is none if there has been one run, or there's no room.
+}
+
+pub type Catalog {
+  pub readonly capacity: Capacity,
+  pub readonly total: Size = 0,
+  pub readonly groups: List<Group> = [],
+  pub readonly ungrouped: Map<Cause, Size> = Map(),  // These runs found no room for their group.
+}
+  // Each run is counted in exactly one place.
+  claim @total == @groups.sum(group => group.count) + @ungrouped.values().sum()
+  // The examples fit in their space.
+  claim @groups.size + @groups.count(group => group.latest is not none) <= @capacity
+  // A latest example really is its group's latest run.
+  claim every group in @groups {
+    if group.latest is some(latest) { latest.run == group.last_run }
+  }
+
+pub Catalog is Bytes
+
+pub fn Catalog.new(capacity: Capacity) -> Catalog {
+  claim result.total == 0
+
+  Catalog { capacity }
+}
+
+// An activity's first word names it, and the rest is detail, such as which file was being written.
+// A shutdown or a flat battery interrupts whatever is going on, so there the activity is
+// incidental.
+pub fn signature_of(how: Ending, evidence: Trace) -> Signature {
+  if how is :orderly | :low_battery { return Signature { ending: how } }
+  unfinished = evidence.unfinished()
+  newest = unfinished.last() else return Signature { ending: how }
+  Signature { ending: how, activity: Label.of(newest.label.cut(' ').0) }
+}
+
+pub fn Catalog.example_count(self) -> Int {
+  @groups.size + @groups.count(group => group.latest is not none)
+}
+
+fn Catalog.has_group_for(self, cause: Cause) -> Bool {
+  @groups.any(group => group.signature.ending.cause() == cause)
+}
+
+// A place is held for the first group of each cause. Otherwise one failure that strikes during many
+// activities could leave no room for the first crash.
+fn Catalog.admits_group(self, cause: Cause) -> Bool {
+  held = Cause.all.count(other => other != cause and not @has_group_for(other))
+  @groups.size + held < @capacity
+}
+
+// Frees a place by dropping the least informative second example: that of the orderly shutdowns, or
+// else of the group that has been quiet for longest.
+fn drop_second_example(edit groups: List<Group>) {
+  position = groups.find_min_by(
+    group => (group.latest is none, group.signature.ending is not :orderly, group.last_run)
+  ) else panic("a full catalog has groups")
+  groups[position].latest = none
+}
+
+// Counts the next run. Runs are numbered from 1, and come in order.
+pub fn Catalog.add(edit self, signature: Signature, take example: Example) {
+  require example.run == @total + 1
+  claim @total == old @total + 1 and @capacity == old @capacity
+
+  // No group is ever dropped or loses its first example, and no other group's count changes.
+  claim @groups.size >= old @groups.size and every at, was in old @groups {
+    @groups[at].signature == was.signature
+      and @groups[at].first == was.first
+      and (was.signature == signature or @groups[at].count == was.count)
+  }
+
+  // A repeat of a known incident takes nothing at all from the other groups.
+  claim if (old @groups).any(group => group.signature == signature) {
+    every at, was in old @groups { was.signature == signature or @groups[at] == was }
+  }
+
+  // The run is counted in its own group, if there is one, and is kept while there's a free place.
+  claim if @groups.any(group => group.signature == signature) {
+    any group in @groups {
+      group.signature == signature
+        and group.last_run == @total
+        and (old @example_count() == @capacity
+          or group.first == old example
+          or group.latest == old example)
+    }
+  }
+
+  is_full = @example_count() == @capacity
+  cause = signature.ending.cause()
+  if @groups.find_where(group => group.signature == signature) is some(position) {
+    edit group = @groups[position]
+    group.count += 1
+    group.last_run = example.run
+    if group.latest is not none or not is_full { group.latest = example }
+  } else if @admits_group(cause) {
+    if is_full { drop_second_example(edit @groups) }
+    @groups.push(Group { signature, count: 1, last_run: example.run, first: example })
+  } else {
+    @ungrouped.get_or_insert(cause, 0) += 1
+  }
+
+  @total += 1
+}
