@@ -1,0 +1,65 @@
+// Keeps one value in two copies inside a file, and replaces it in place without ever risking both.
+//
+// A save writes and syncs one copy, and then the other, so that either may rot afterwards. Each
+// write has a higher stamp than the last, and a reader takes the intact copy with the highest.
+//
+// The copy that was written last can't be trusted, even if it reads back: after a failed sync,
+// Linux goes on serving bytes that never reached the disk. So a save always begins with that one,
+// and the other is only touched once this process has seen a sync succeed.
+import io
+import ./frame
+
+const stamp_bytes = 8
+pub const overhead = frame.overhead + stamp_bytes
+
+// The copies are side by side, from `offset`. `suspect` is the one to write first.
+pub type Mirror { offset: Size, copy_bytes: Size, stamp: u64, suspect: Side }
+
+type Side = left | right
+
+fn Side.other(self) -> Side {
+  if self is :left { :right } else { :left }
+}
+
+type Version { stamp: u64, value: [u8] }
+
+fn encode(stamp: u64, value: [u8]) -> List<u8> { frame.seal(concat([stamp.le_bytes(), value])) }
+
+fn decode(area: [u8]) -> Version? {
+  payload = try frame.open(area)
+  Version { stamp: try payload.le64(0), value: payload[stamp_bytes..] }
+}
+
+// Returns both copies for a new file.
+pub fn initial(value: [u8], copy_bytes: Size) -> List<u8> {
+  frame.padded(encode(0, value), copy_bytes) + frame.padded(encode(1, value), copy_bytes)
+}
+
+// Reads the copies that were found at `offset`. Returns none if neither is intact.
+pub fn load(copies: [u8], offset: Size) -> (Mirror, List<u8>)? {
+  copy_bytes = copies.size / 2
+  (newest, suspect) = match (decode(copies[..copy_bytes]), decode(copies[copy_bytes..])) {
+    (some(left), some(right)) if left.stamp > right.stamp => (left, Side.left)
+    (some(_), some(right)) => (right, Side.right)
+    (some(left), none) => (left, Side.right)
+    (none, some(right)) => (right, Side.left)
+    (none, none) => return none
+  }
+
+  (Mirror { offset, copy_bytes, stamp: newest.stamp, suspect }, copy newest.value)
+}
+
+// If this fails, the file has the old value or the new one.
+pub fn Mirror.save(edit self, file: io.File, value: [u8]) {
+  require value.size + overhead <= @copy_bytes
+
+  @write_suspect(file, value)
+  @suspect = @suspect.other()
+  @write_suspect(file, value)
+}
+
+fn Mirror.write_suspect(edit self, file: io.File, value: [u8]) {
+  @stamp += 1
+  file.write_at(@offset + Int(@suspect) * @copy_bytes, encode(@stamp, value))
+  file.sync()
+}

@@ -1,0 +1,70 @@
+import system { FakeDisk }
+
+with Fs, Disk, FileInfo, FileControl = FakeDisk.new()
+
+const test_copy_bytes = 8192
+
+// A value spans two blocks, so that a write of it can be torn.
+fn version(number: u8) -> List<u8> { List.filled(6000, number) }
+
+fn create() { io.save("file", initial(version(0), test_copy_bytes)) }
+fn reopen() -> (Mirror, List<u8>) { load(io.read("file"), 0) else panic("both copies are lost") }
+
+fn save_version(number: u8) {
+  var copies = reopen().0
+  copies.save(io.open_to_write("file", create: false), version(number))
+}
+
+test "either copy may rot after a save" {
+  create()
+  saves = each(0..4)
+  for number in 1..=saves { save_version(u8(number)) }
+  io.open_to_write("file").write_at(each(0, 20, 8192, 9000), "rot")
+  expect reopen().1 == version(u8(saves))
+
+  save_version(9)
+  expect reopen().1 == version(9)
+}
+
+test "with both copies damaged there's no value" {
+  var copies = initial(version(0), test_copy_bytes)
+  copies[100] ^= 1
+  copies[test_copy_bytes + 100] ^= 1
+  expect load(copies, 0) is none
+}
+
+// A save makes four changes, so the last of these counts lets it finish.
+type Changes = Int where 0 <= it <= 4
+type Fault = failure(after: Changes) | power_cut(after: Changes, seed: u8)
+
+// Tries a save under each fault in turn. The value may never go back past one that was saved.
+fn survive(faults: [Fault]) {
+  create()
+  Disk.garbles_torn_writes = true
+  var saved: u8 = 0
+  for index, fault in faults {
+    attempt = u8(index + 1)
+    match fault {
+      :failure(after) => Disk.failing_changes = [after]
+      :power_cut(after, _) => Disk.power_loss_after = after
+    }
+
+    {
+      save_version(attempt)
+      saved = attempt
+    } catch _ {}
+
+    Disk.failing_changes = []
+    if fault is :power_cut(_, seed) { Disk.restart(seed) }
+    found = reopen().1
+    expect found == version(found[0]) and saved <= found[0] <= attempt
+  }
+}
+
+test "a failed write or sync, and then a power cut in the next save, lose nothing" {
+  survive([:failure(each(0..=4)), :power_cut(each(0..=4), u8(each(0..10)))])
+}
+
+type Faults = List<Fault> where it.size <= 12
+
+test "nor does any series of faults" (faults: Faults) { survive(faults) }
