@@ -1,0 +1,54 @@
+// The bytes of the reserved slots, each of which holds one note or zeros.
+import bytes { Bytes }
+import ./frame
+import ./notes { Note }
+import ./ring { Ring, SlotCount }
+import ./trace { Trace }
+
+pub const slot_bytes = 128  // This divides a sector, so no slot lies across two.
+
+data Slot { run: Size, forgotten: Size, note: Note }
+Slot is Bytes { is_saved = true }
+
+pub fn encode(run: Size, written: Ring, slot: Size) -> List<u8> {
+  if slot >= written.used_slots() { return frame.padded([], slot_bytes) }
+  contents = Slot { run, forgotten: written.forgotten, note: written.note_in(slot) }
+  frame.padded(frame.seal(bytes.encode(contents)), slot_bytes)
+}
+
+pub fn encode_all(run: Size, written: Ring) -> List<u8> {
+  var area = List<u8>()
+  for slot in 0..written.slot_count { area.append(encode(run, written, slot)) }
+  area
+}
+
+fn decode(area: [u8]) -> Slot? { bytes.try_decode<Slot>(try frame.open(area)) }
+
+// A write that the disk dropped leaves zeros or an older note, and neither fails a checksum.
+fn has_gap(kept: [Note], slot_count: SlotCount) -> Bool {
+  newest = kept.last() else return false
+  written = newest.number + 1
+  recent = min(written, ring.recent_slots(slot_count))
+  kept.size < min(written, slot_count)
+    or kept.count(note => note.number >= written - recent) < recent
+}
+
+// Returns what the slots have of this run.
+pub fn read_trace(area: [u8], slot_count: SlotCount, run: Size) -> Trace {
+  var found = Trace {}
+  for contents in area.chunks(slot_bytes) {
+    if contents.all(byte => byte == 0) { continue }
+    match decode(contents) {
+      some(slot) if slot.run == run => {
+        found.notes.push(slot.note)
+        found.forgotten = max(found.forgotten, slot.forgotten)
+      }
+      some(_) => {}  // An earlier run left this, and it has been counted.
+      none => found.is_damaged = true
+    }
+  }
+
+  found.notes.sort_by(note => note.number)
+  if has_gap(found.notes, slot_count) { found.is_damaged = true }
+  found
+}
