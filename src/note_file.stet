@@ -1,0 +1,73 @@
+// The layout of the preallocated file: a header, the slots, and two copies of the ledger.
+//
+// Each part has its own blocks, so a torn write in one can't harm another. The header is written
+// only once.
+import bytes { Bytes }
+import error
+import io
+import ./catalog { Capacity }
+import ./frame
+import ./ledger { Ledger }
+import ./mirror { Mirror }
+import ./notes { Percent }
+import ./ring { SlotCount }
+import ./slots
+import ./trace { Trace }
+
+const magic = "lastwords 1\n"
+const block_bytes = 4096
+pub const slots_offset = block_bytes
+
+// These bound the ledger's encoding. A test fills the largest one that the types allow.
+const max_note_bytes = notes.max_label_bytes + 32
+const max_example_overhead = 256
+const max_ledger_overhead = 256
+
+pub data Settings { slots: SlotCount, examples: Capacity, low_battery: Percent }
+Settings is Bytes { is_saved = true }
+
+fn Settings.slots_bytes(self) -> Size { @slots * slots.slot_bytes }
+fn Settings.ledger_offset(self) -> Size { slots_offset + @slots_bytes().round_up(block_bytes) }
+
+fn Settings.ledger_copy_bytes(self) -> Size {
+  example_bytes = @slots * max_note_bytes + max_example_overhead
+  (mirror.overhead + max_ledger_overhead + @examples * example_bytes).round_up(block_bytes)
+}
+
+pub fn Settings.file_bytes(self) -> Size { @ledger_offset() + 2 * @ledger_copy_bytes() }
+
+// Writes every byte, and doesn't just reserve them. Then no later write needs the file system to
+// find or convert a block.
+pub fn create(path: Path, settings: Settings) {
+  header = concat([magic, frame.seal(bytes.encode(settings))])
+  copies = mirror.initial(bytes.encode(Ledger.new(settings.examples)), settings.ledger_copy_bytes())
+  io.save_new(path, frame.padded(header, settings.ledger_offset()) + copies)
+}
+
+// `slots` is what the slots have of the ledger's oldest uncounted run.
+pub data Contents { settings: Settings, ledger: Ledger, copies: Mirror, slots: Trace }
+
+fn unusable(file: io.File, reason: Literal) -> error.Error { error.other("{file.name}: {reason}") }
+
+fn read_settings(file: io.File) -> Settings {
+  header = file.read_exact(0, block_bytes) else []
+  sealed = header.strip_prefix(magic) else fail unusable(file, "it isn't a note file")
+  payload = frame.open(sealed) else fail unusable(file, "its header is damaged")
+  bytes.try_decode<Settings>(payload) else fail unusable(file, "it's from another version")
+}
+
+fn read_part(file: io.File, offset: Size, size: Size) -> List<u8> {
+  file.read_exact(offset, size) else fail unusable(file, "it has been cut short")
+}
+
+pub fn load(file: io.File) -> Contents {
+  settings = read_settings(file)
+  offset = settings.ledger_offset()
+  area = read_part(file, offset, 2 * settings.ledger_copy_bytes())
+  slot_area = read_part(file, slots_offset, settings.slots_bytes())
+
+  (copies, saved) = mirror.load(area, offset) else fail unusable(file, "its counts are damaged")
+  state = bytes.try_decode<Ledger>(saved) else fail unusable(file, "it's from another version")
+  found = slots.read_trace(slot_area, settings.slots, state.oldest_uncounted())
+  Contents { settings, ledger: state, copies, slots: found }
+}

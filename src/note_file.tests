@@ -1,0 +1,61 @@
+import system { FakeDisk }
+import ./catalog { Example, Group, Signature }
+import ./ending { Cause }
+import ./ledger { Launch }
+import ./notes { Note }
+
+with Fs, Disk, FileInfo, FileControl = FakeDisk.new()
+
+const usual = Settings { slots: 32, examples: 16, low_battery: 5 }
+
+test "a new file has all its space, and nothing in it" {
+  create("notes", usual)
+  expect io.read("notes").size == usual.file_bytes()
+  contents = load(io.open("notes"))
+  expect contents.settings == usual and contents.ledger.started == 0 and contents.slots == Trace {}
+}
+
+fn refusal() -> Text {
+  _ = load(io.open("notes")) catch e { return "{e}" }
+  "it loaded"
+}
+
+test "a file that can't be used says why" {
+  create("notes", usual)
+  file = io.open_to_write("notes")
+  file.write_at(usual.ledger_offset() + 10, "rot")
+  expect refusal() == "it loaded"
+  file.write_at(usual.ledger_offset() + usual.ledger_copy_bytes() + 10, "rot")
+  expect refusal().contains("its counts are damaged")
+  file.resize(usual.file_bytes() - 1)
+  expect refusal().contains("it has been cut short")
+  file.write_at(22, "rot")
+  expect refusal().contains("its header is damaged")
+  file.resize(0)
+  expect refusal().contains("it isn't a note file")
+}
+
+const huge: Size = 1 << 56
+const far_future = Moment.from_ms(500_000_000_000_000)
+
+// A group with one example takes more room than a second example does.
+test "the largest group fits in an example's space" {
+  label: notes.Label = "x".repeat(notes.max_label_bytes)
+  note = Note { number: huge, at: forever, event: :end(label), closes: huge }
+  slot_count = each(16, 256)
+  longest = Trace { notes: List.filled(slot_count, note), is_damaged: true, forgotten: huge }
+  first = Example { run: huge, started_at: far_future, trace: longest }
+  signature = Signature { ending: :unknown(:rebooted), activity: label }
+  group = Group { signature, count: huge, last_run: huge, first }
+  expect bytes.encode(group).size <= slot_count * max_note_bytes + max_example_overhead
+}
+
+test "the rest of the ledger fits in its space" {
+  var state = Ledger.new(256)
+  state.announce(none)
+  state.settle(Trace {}, 5, Launch { at: far_future, boot: [0xff; 16] })
+  state.announce([0; 16])
+
+  // Its two counters may grow by 8 bytes each, and each cause may get a name and a count.
+  expect bytes.encode(state).size + 2 * 8 + Cause.all.size * 12 <= max_ledger_overhead
+}
