@@ -65,6 +65,11 @@ test "a failed write or sync, and then a power cut in the next save, lose nothin
   survive([:failure(each(0..=4)), :power_cut(each(0..=4), u8(each(0..10)))])
 }
 
+// The second save seems to mend the torn copy, so the third is tempted to overwrite the good one.
+test "nor does a failed sync between two power cuts" {
+  survive([:power_cut(1, u8(each(0..10))), :failure(1), :power_cut(1, u8(each(0..10)))])
+}
+
 type Faults = List<Fault> where it.size <= 12
 
 test "nor does any series of faults" (faults: Faults) { survive(faults) }
