@@ -44,8 +44,7 @@ pub fn create(path: Path, settings: Settings) {
   io.save_new(path, frame.padded(header, settings.ledger_offset()) + copies)
 }
 
-// `slots` is what the slots have of the ledger's oldest uncounted run.
-pub data Contents { settings: Settings, ledger: Ledger, copies: Mirror, slots: Trace }
+pub data Contents { settings: Settings, ledger: Ledger, copies: Mirror }
 
 fn unusable(file: io.File, reason: Literal) -> error.Error { error.other("{file.name}: {reason}") }
 
@@ -64,10 +63,13 @@ pub fn load(file: io.File) -> Contents {
   settings = read_settings(file)
   offset = settings.ledger_offset()
   area = read_part(file, offset, 2 * settings.ledger_copy_bytes())
-  slot_area = read_part(file, slots_offset, settings.slots_bytes())
-
   (copies, saved) = mirror.load(area, offset) else fail unusable(file, "its counts are damaged")
   state = bytes.try_decode<Ledger>(saved) else fail unusable(file, "it's from another version")
-  found = slots.read_trace(slot_area, settings.slots, state.oldest_uncounted())
-  Contents { settings, ledger: state, copies, slots: found }
+  Contents { settings, ledger: state, copies }
+}
+
+// Returns what the slots have of the ledger's oldest uncounted run.
+pub fn read_slots(file: io.File, settings: Settings, state: Ledger) -> Trace {
+  area = read_part(file, slots_offset, settings.slots_bytes())
+  slots.read_trace(area, settings.slots, state.oldest_uncounted())
 }

@@ -12,7 +12,8 @@ test "a new file has all its space, and nothing in it" {
   create("notes", usual)
   expect io.read("notes").size == usual.file_bytes()
   contents = load(io.open("notes"))
-  expect contents.settings == usual and contents.ledger.started == 0 and contents.slots == Trace {}
+  expect contents.settings == usual and contents.ledger.started == 0
+  expect read_slots(io.open("notes"), usual, contents.ledger) == Trace {}
 }
 
 fn refusal() -> Text {

@@ -1,0 +1,113 @@
+// Starts a run in a note file, and makes each of its notes durable.
+import bytes
+import error
+import io
+import ./ledger { Launch, Ledger }
+import ./machine
+import ./mirror { Mirror }
+import ./note_file { Contents }
+import ./notes { Event }
+import ./ring { Ring }
+import ./slots
+
+pub type Recorder {
+  path: Path,
+  lock: io.File,
+  // This is none while the disk is behind `ring`. A handle takes no more writes after a failed
+  // sync.
+  file: io.File?,
+  run: Size,
+  began: Duration,
+  ring: Ring,
+}
+
+// The kernel drops this lock however the keeper ends, and a report can ask about it without ever
+// making a start wait, which it couldn't with an flock.
+fn take_lock(path: Path) -> io.File {
+  file = io.open_to_write(path, create: false)
+  match Disk.lock(file.handle, 0, 1, :exclusive) {
+    :done => file
+    :failed(:busy) => fail error.other("{file.name}: another keeper is using it")
+    :failed(reason) => fail file.error(reason)
+  }
+}
+
+fn save(take copies: Mirror, file: io.File, state: Ledger) -> Mirror {
+  copies.save(file, bytes.encode(state))
+  copies
+}
+
+fn write_all_slots(file: io.File, run: Size, written: Ring) {
+  file.write_at(note_file.slots_offset, slots.encode_all(run, written))
+  file.sync()
+}
+
+// Counts the runs that have ended, and then reuses the slots.
+pub fn start(path: Path) -> Recorder {
+  // The slots aren't examined until this start is on record, in case that's what kills it.
+  claim before note_file.read_slots(_, _, seen) {
+    last save(_, _, saved) returned _ and saved.started == seen.started
+  }
+
+  // The slots aren't wiped until a ledger that counts every earlier run has been saved.
+  claim before write_all_slots(_, run, _) {
+    last save(_, _, saved) returned _ and saved.started == run and saved.catalog.total == run - 1
+  }
+
+  began = machine.time_since_boot()
+  launch = Launch { at: Clock.now(), boot: machine.boot_id() }
+  lock = take_lock(path)
+  contents = note_file.load(lock)
+  settings = contents.settings
+  var state = take contents.ledger
+
+  state.announce(launch.boot)
+  copies = save(contents.copies, lock, state)
+
+  state.settle(note_file.read_slots(lock, settings, state), settings.low_battery, launch)
+  _ = save(copies, lock, state)
+
+  empty = Ring.new(settings.slots)
+  file = reopen(path, lock)
+  write_all_slots(file, state.started, empty)
+  Recorder { path, lock, file, run: state.started, began, ring: empty }
+}
+
+fn reopen(path: Path, lock: io.File) -> io.File {
+  file = io.open_to_write(path, create: false)
+  if not file.stat().is_same_file(lock.stat()) { fail file.error(:changed) }
+  file
+}
+
+// A failing disk mustn't take the program down with it. So this never fails, but keeps the note in
+// memory, and each later call tries again.
+pub fn Recorder.note(edit self, event: Event) {
+  slot = @ring.add(machine.time_since_boot() - @began, event)
+  file = @file.take() else return @catch_up()
+  {
+    offset = note_file.slots_offset + slot * slots.slot_bytes
+    file.write_at(offset, slots.encode(@run, @ring, slot))
+    file.sync()
+  } catch e {
+    Log.line("lastwords: notes aren't being saved: {e}")
+    return
+  }
+
+  @file = file
+}
+
+pub fn Recorder.is_behind(self) -> Bool { @file is none }
+
+// Tries to write the notes that are only in memory, if there are any.
+pub fn Recorder.catch_up(edit self) {
+  if not @is_behind() { return }
+  {
+    file = reopen(@path, @lock)
+    write_all_slots(file, @run, @ring)
+    @file = file
+  } catch io.Error(_) {
+    return
+  }  // The first failure was logged.
+
+  Log.line("lastwords: notes are being saved again")
+}
