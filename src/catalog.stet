@@ -60,6 +60,17 @@ pub fn Catalog.example_count(self) -> Int {
   @groups.size + @groups.count(group => group.latest is not none)
 }
 
+// Returns how many runs ended for this cause, with or without a group.
+pub fn Catalog.count_of(self, cause: Cause) -> Int {
+  grouped = @groups.filter(group => group.signature.ending.cause() == cause)
+  grouped.sum(group => group.count) + (@ungrouped.get(cause) else 0)
+}
+
+// Returns the groups with the commonest first, and the orderly shutdowns last.
+pub fn Catalog.ranked_groups(self) -> List<Group> {
+  @groups.sorted_by(group => (group.signature.ending is :orderly, -Int(group.count)))
+}
+
 fn Catalog.has_group_for(self, cause: Cause) -> Bool {
   @groups.any(group => group.signature.ending.cause() == cause)
 }

@@ -82,6 +82,7 @@ test "the catalog agrees with a list of every run" (runs: List<(Kind, Job)>) {
     seen = history.filter(each => each.ending.cause() == cause)
     expect seen.count(each => not catalog.groups.any(group => group.signature == each))
       == (catalog.ungrouped.get(cause) else 0)
+    expect catalog.count_of(cause) == seen.size
     if seen.first() is some(first) { expect catalog.groups.any(group => group.signature == first) }
   }
 }

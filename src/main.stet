@@ -5,10 +5,13 @@ import ./catalog { Capacity }
 import ./note_file { Settings }
 import ./notes { Percent }
 import ./ring { SlotCount }
+import ./snapshot
+import ./text_report
 
 // Keeps notes of what a program is doing, and works out how each of its runs ended.
 type Action =
   | init(file: cli.File, Init)  // reserve the space for a new note file
+  | report(file: cli.File)      // print the counts and the examples
 
 Action is cli.Cli
 
@@ -31,9 +34,15 @@ fn init(path: Path, options: Init) -> u8 {
   0
 }
 
+fn report(path: Path) -> u8 {
+  io.with_stdout(add => add(text_report.render(snapshot.read(path))))
+  0
+}
+
 fn perform(action: Action) -> u8 {
   match action {
     :init(file, options) => init(file.path(), options)
+    :report(file) => report(file.path())
   }
 }
 

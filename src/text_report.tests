@@ -1,0 +1,55 @@
+import ./catalog { Signature }
+import ./notes { Battery, Note }
+
+test "a report has the counts, each group's examples and the run that isn't counted yet" {
+  evidence = Trace {
+    notes: [
+      Note { number: 0, at: 2ms, event: :begin("sync phone") },
+      Note { number: 41, at: 90s, event: :battery(Battery { percent: 40, power: :charging }) },
+      Note { number: 42, at: 91.5s, event: :killed(11) },
+    ],
+    is_damaged: true,
+    forgotten: 2,
+  }
+
+  var counted = Catalog.new(8)
+  counted.add(Signature { ending: :orderly }, Example { run: 1 })
+  crash = Signature { ending: :crashed(11), activity: "sync" }
+  counted.add(crash, Example { run: 2, started_at: Moment.epoch(), trace: evidence })
+  counted.add(crash, Example { run: 3 })
+  uncounted = Uncounted { example: Example { run: 4 }, ending: :low_battery, later_starts: 1 }
+
+  expect render(Snapshot { catalog: counted, uncounted }) == """
+    3 runs counted: 1 orderly, 2 crashed
+
+    2 x crashed with SIGSEGV during sync
+      first: run 2, started 1970-01-01T00:00:00.000Z
+        warning: some notes are damaged or missing
+        warning: no room for 2 older unfinished activities
+        unfinished: sync phone, since 0.002s
+        battery: 40%, charging, at 90.000s
+              0.002s  begin sync phone
+                 ...  40 notes not kept
+             90.000s  battery 40%, charging
+             91.500s  ended by SIGSEGV
+      latest: run 3
+
+    1 x orderly shutdown
+      first: run 1
+
+    Not counted until the next start: battery ran out
+      notes: run 4
+      followed by 1 unfinished start
+
+    """
+}
+
+test "a report says which runs there was no room for" {
+  var counted = Catalog.new(8)
+  for index, code in [1, 2, 3] {
+    counted.add(Signature { ending: :exited(u8(code)) }, Example { run: index + 1 })
+  }
+
+  expect render(Snapshot { catalog: counted, uncounted: none })
+    .starts_with("3 runs counted: 3 exited\nWith no room for a group: 1 exited\n")
+}
