@@ -2,6 +2,7 @@
 import cli
 import io
 import ./catalog { Capacity }
+import ./listener
 import ./note_file { Settings }
 import ./notes { Percent }
 import ./ring { SlotCount }
@@ -10,8 +11,9 @@ import ./text_report
 
 // Keeps notes of what a program is doing, and works out how each of its runs ended.
 type Action =
-  | init(file: cli.File, Init)  // reserve the space for a new note file
-  | report(file: cli.File)      // print the counts and the examples
+  | init(file: cli.File, Init)      // reserve the space for a new note file
+  | record(file: cli.File, Record)  // start a run, and keep the notes on standard input
+  | report(file: cli.File)          // print the counts and the examples
 
 Action is cli.Cli
 
@@ -22,6 +24,10 @@ data Init {
 }
 
 Init is cli.Cli { low_battery as "--low-battery PERCENT" }
+
+data Record {
+  grace: Duration = 10s,  // how long to read on after SIGTERM or SIGINT
+}
 
 // As in env and timeout, the keeper's own failure has a code that programs seldom use.
 const keeper_failed = 125
@@ -42,6 +48,7 @@ fn report(path: Path) -> u8 {
 fn perform(action: Action) -> u8 {
   match action {
     :init(file, options) => init(file.path(), options)
+    :record(file, options) => listener.record(file.path(), options.grace)
     :report(file) => report(file.path())
   }
 }

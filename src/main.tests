@@ -1,5 +1,10 @@
 // These tests run the real main on a simulated machine.
-import server/scenarios { CommandResult, read_file_bytes, run_command, write_file }
+import sim
+import tasks
+import server/scenarios {
+  CommandResult, HostProcess, check_all_or_nothing, power_loss, read_file_bytes, run_command,
+  set_disk_fault, start_command, wait, write_file,
+}
 
 with scenarios
 
@@ -25,4 +30,134 @@ test "report reads a new file, and refuses any other kind" {
       == CommandResult { exit_code: 125, stderr: "lastwords: \"letter\": it isn't a note file\n" }
     expect run_command("report missing").exit_code == 125
   })
+}
+
+fn with_note_file(scene: fn()) {
+  with_machine(() => {
+    set_boot("a")
+    expect run_command("init notes --slots 16 --examples 8").exit_code == 0
+    scene()
+  })
+}
+
+fn set_boot(digit: Str) {
+  write_file("/proc/sys/kernel/random/boot_id", digit.repeat(32))
+}
+
+fn record(lines: Str) {
+  expect run_command("record notes", input: lines) == CommandResult {}
+}
+
+fn report_text() -> Text { run_command("report notes").stdout }
+
+// Returns the lines of the report that aren't part of an example.
+fn headings() -> List<Text> {
+  report_text().lines().filter(line => line != "" and not line.starts_with(" ")).map(it => Text(it))
+}
+
+fn start_recording(lines: Str) -> HostProcess {
+  keeper = start_command("record notes")
+  keeper.type_text(lines)
+  wait(1s)
+  keeper
+}
+
+test "each start counts the run before it" {
+  with_note_file(() => {
+    record("begin sync\nend sync\nshutdown\n")
+    record("begin sync\nbegin gps fix\nend sync\n")
+    _ = start_recording("")
+    expect headings() == [
+      "2 runs counted: 1 orderly, 1 unknown",
+      "1 x unknown (the notes ended with no shutdown mark) during gps",
+      "1 x orderly shutdown",
+      "Not counted until the next start: still running",
+    ]
+  })
+}
+
+test "a power cut is blamed on the battery only if that was low" {
+  with_note_file(() => {
+    _ = start_recording("battery 3\nbegin gps\n")
+    power_loss()
+    set_boot("b")
+    _ = start_recording("battery 60\nbegin gps\n")
+    power_loss()
+    set_boot("c")
+    start_recording("battery 3\nbegin gps\n").signal(:kill)
+    record("shutdown\n")
+    expect headings() == [
+      "3 runs counted: 1 low battery, 2 unknown",
+      "1 x battery ran out",
+      "1 x unknown (the machine had rebooted) during gps",
+      "1 x unknown (the keeper died, but the machine stayed up) during gps",
+      "Not counted until the next start: orderly shutdown",
+    ]
+  })
+}
+
+test "after SIGTERM the keeper waits for the shutdown mark, but not forever" {
+  with_note_file(() => {
+    keeper = start_recording("")
+    keeper.signal(:term)
+    wait(5s)
+    keeper.type_text("shutdown\n")
+    expect keeper.wait_for_exit(4s) is none
+    expect keeper.wait_for_exit(2s) == 143
+    expect report_text().contains("asked to stop by SIGTERM")
+    expect headings().last() == "Not counted until the next start: orderly shutdown"
+  })
+}
+
+test "a note that the disk refused is retried, even if no more come" {
+  with_note_file(() => {
+    keeper = start_recording("")
+    set_disk_fault(:error)
+    keeper.type_text("begin flash\n")
+    wait(1s)
+    set_disk_fault(:ok)
+    wait(31s)
+    power_loss()
+    expect report_text().contains("unfinished: flash")
+  })
+}
+
+test "whatever fails in a start, the run before it is counted once" {
+  with_note_file(() => {
+    record("begin sync\n")
+    result = simulate(() => run_command("record notes", input: "begin gps\nend gps\nshutdown\n"))
+    record("")
+    found = headings()
+    expect found.has("1 x unknown (the notes ended with no shutdown mark) during sync")
+    expect found[0].starts_with("1 run counted") or found[0].starts_with("2 runs counted")
+    if result.exit_code == 0 { expect found[0] == "2 runs counted: 1 orderly, 1 unknown" }
+  })
+}
+
+test "of keepers that start at once, each is counted or refused" {
+  with_note_file(() => {
+    results = simulate(only: [], () => {
+      tasks.map_index(3, _ => run_command("record notes", input: "shutdown\n"))
+    })
+
+    expect results.all(it => it.exit_code == 0 or it.stderr.contains("another keeper is using it"))
+    runs = results.count(it => it.exit_code == 0)
+    record("")
+    expect headings()[0] == "{runs.with_noun("run", "runs")} counted: {runs} orderly"
+  })
+}
+
+test "a report that a start overtakes never loses sight of a run" {
+  with_note_file(() => {
+    record("begin sync\n")
+    operation = each(1..=20)
+    (seen, overtaken) =
+      sim.pause_at_file_operation(operation, 1m, () => report_text(), _ => record("shutdown\n"))
+    if operation == 20 { expect overtaken is none }
+    expect seen.contains("unfinished: sync")
+  })
+}
+
+test "init is all or nothing" {
+  with_machine(() => check_all_or_nothing("init notes --slots 16", reads: ["report notes"]))
 }

@@ -1,0 +1,39 @@
+// The part of a run that's the same wherever its lines come from.
+import ./notes { Event, Parser }
+import ./recorder { Recorder }
+
+// Each note waits for the disk, so a small read keeps a flood of lines from delaying a signal.
+pub const chunk_bytes = 1024
+
+const check_interval = 30s
+
+pub type Session { recorder: Recorder, parser: Parser, next_check: MonotonicTime }
+
+pub fn start(path: Path) -> Session {
+  Session { recorder: recorder.start(path), parser: Parser.new(), next_check: Clock.monotonic() }
+}
+
+pub fn Session.note(edit self, event: Event) { @recorder.note(event) }
+
+pub fn Session.feed(edit self, chunk: [u8]) {
+  for event in @parser.feed(chunk) { @recorder.note(event) }
+}
+
+// Does the work that mustn't wait for a line, if it's due. Returns how long until it's due again.
+pub fn Session.check(edit self) -> Duration {
+  now = Clock.monotonic()
+  if now >= @next_check {
+    @next_check = now + check_interval
+    @recorder.catch_up()
+  }
+
+  @next_check - now
+}
+
+// Writes the run's last notes. Returns false if some never reached the disk.
+pub fn Session.finish(edit self, last_words: [Event]) -> Bool {
+  if @parser.finish() is some(event) { @recorder.note(event) }
+  for event in last_words { @recorder.note(event) }
+  @recorder.catch_up()
+  not @recorder.is_behind()
+}
