@@ -2,6 +2,7 @@
 import cli
 import io
 import ./catalog { Capacity }
+import ./json_report
 import ./listener
 import ./note_file { Settings }
 import ./notes { Percent }
@@ -13,7 +14,7 @@ import ./text_report
 type Action =
   | init(file: cli.File, Init)      // reserve the space for a new note file
   | record(file: cli.File, Record)  // start a run, and keep the notes on standard input
-  | report(file: cli.File)          // print the counts and the examples
+  | report(file: cli.File, Report)  // print the counts and the examples
 
 Action is cli.Cli
 
@@ -29,6 +30,10 @@ data Record {
   grace: Duration = 10s,  // how long to read on after SIGTERM or SIGINT
 }
 
+data Report {
+  json: Bool,  // print one line of JSON
+}
+
 // As in env and timeout, the keeper's own failure has a code that programs seldom use.
 const keeper_failed = 125
 
@@ -40,8 +45,10 @@ fn init(path: Path, options: Init) -> u8 {
   0
 }
 
-fn report(path: Path) -> u8 {
-  io.with_stdout(add => add(text_report.render(snapshot.read(path))))
+fn report(path: Path, options: Report) -> u8 {
+  seen = snapshot.read(path)
+  text = if options.json { json_report.render(seen) } else { text_report.render(seen) }
+  io.with_stdout(add => add(text))
   0
 }
 
@@ -49,7 +56,7 @@ fn perform(action: Action) -> u8 {
   match action {
     :init(file, options) => init(file.path(), options)
     :record(file, options) => listener.record(file.path(), options.grace)
-    :report(file) => report(file.path())
+    :report(file, options) => report(file.path(), options)
   }
 }
 

@@ -25,6 +25,8 @@ test "report reads a new file, and refuses any other kind" {
   with_machine(() => {
     _ = run_command("init notes")
     expect run_command("report notes") == CommandResult { stdout: "0 runs counted\n" }
+    expect run_command("report --json notes").stdout.trim()
+      == `{"runs":0,"causes":{},"groups":[],"ungrouped":{}}`
     write_file("letter", "hello")
     expect run_command("report letter")
       == CommandResult { exit_code: 125, stderr: "lastwords: \"letter\": it isn't a note file\n" }
