@@ -35,9 +35,9 @@ fn listen(edit run: Session, signals: sockets.SignalQueue, grace: Duration) -> S
 }
 
 // Returns the exit code.
-pub fn record(path: Path, grace: Duration) -> u8 {
+pub fn record(path: Path, battery: Path?, grace: Duration) -> u8 {
   sockets.receive_signals([:term, :int], signals => {
-    var run = session.start(path)
+    var run = session.start(path, battery)
     stopped_by = listen(edit run, signals, grace)
     is_saved = if stopped_by is none { run.finish([:input_ended]) } else { run.finish([]) }
     if not is_saved { fail error.other("the last notes weren't saved") }

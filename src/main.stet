@@ -27,8 +27,11 @@ data Init {
 Init is cli.Cli { low_battery as "--low-battery PERCENT" }
 
 data Record {
+  battery: cli.File?,     // a folder in /sys/class/power_supply to take readings from
   grace: Duration = 10s,  // how long to read on after SIGTERM or SIGINT
 }
+
+Record is cli.Cli { battery as "--battery FOLDER" }
 
 data Report {
   json: Bool,  // print one line of JSON
@@ -55,7 +58,7 @@ fn report(path: Path, options: Report) -> u8 {
 fn perform(action: Action) -> u8 {
   match action {
     :init(file, options) => init(file.path(), options)
-    :record(file, options) => listener.record(file.path(), options.grace)
+    :record(file, options) => listener.record(file.path(), options.battery?.path(), options.grace)
     :report(file, options) => report(file.path(), options)
   }
 }

@@ -163,3 +163,19 @@ test "a report that a start overtakes never loses sight of a run" {
 test "init is all or nothing" {
   with_machine(() => check_all_or_nothing("init notes --slots 16", reads: ["report notes"]))
 }
+
+test "the keeper watches the battery run down while the program says nothing" {
+  with_note_file(() => {
+    write_file("/sys/class/power_supply/cell/capacity", "50\n")
+    write_file("/sys/class/power_supply/cell/status", "Discharging\n")
+    _ = start_command("record notes --battery /sys/class/power_supply/cell")
+    wait(1s)
+    expect report_text().contains("battery: 50%, discharging")
+    write_file("/sys/class/power_supply/cell/capacity", "2\n")
+    wait(31s)
+    power_loss()
+    set_boot("b")
+    record("")
+    expect headings()[1] == "1 x battery ran out"
+  })
+}

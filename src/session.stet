@@ -1,4 +1,6 @@
 // The part of a run that's the same wherever its lines come from.
+import ./gauge { Gauge }
+import ./machine
 import ./notes { Event, Parser }
 import ./recorder { Recorder }
 
@@ -7,10 +9,15 @@ pub const chunk_bytes = 1024
 
 const check_interval = 30s
 
-pub type Session { recorder: Recorder, parser: Parser, next_check: MonotonicTime }
+pub type Session { recorder: Recorder, parser: Parser, gauge: Gauge?, next_check: MonotonicTime }
 
-pub fn start(path: Path) -> Session {
-  Session { recorder: recorder.start(path), parser: Parser.new(), next_check: Clock.monotonic() }
+pub fn start(path: Path, battery: Path?) -> Session {
+  Session {
+    recorder: recorder.start(path),
+    parser: Parser.new(),
+    gauge: battery.map(folder => Gauge.new(folder)),
+    next_check: Clock.monotonic(),
+  }
 }
 
 pub fn Session.note(edit self, event: Event) { @recorder.note(event) }
@@ -25,6 +32,9 @@ pub fn Session.check(edit self) -> Duration {
   if now >= @next_check {
     @next_check = now + check_interval
     @recorder.catch_up()
+    if edit @gauge is some(cell) and cell.sample(machine.time_since_boot()) is some(battery) {
+      @recorder.note(:battery(battery))
+    }
   }
 
   @next_check - now
