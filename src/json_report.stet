@@ -71,6 +71,7 @@ table kind_of(event: Event) -> Str {
   :unrecognized(_)   => "unrecognized"
   :battery(_)        => "battery"
   :shutdown          => "shutdown"
+  :reading_expired   => "reading_expired"
   :stop_requested(_) => "stop_requested"
   :exited(_)         => "exited"
   :killed(_)         => "killed"
@@ -85,7 +86,7 @@ fn note_view(note: Note) -> NoteView {
     :battery(battery) => view.battery = battery
     :stop_requested(signal) | :killed(signal) => view.signal = wording.signal(signal)
     :exited(code) => view.code = code
-    :shutdown | :not_started | :input_ended => {}
+    :shutdown | :reading_expired | :not_started | :input_ended => {}
   }
 
   view

@@ -179,3 +179,15 @@ test "the keeper watches the battery run down while the program says nothing" {
     expect headings()[1] == "1 x battery ran out"
   })
 }
+
+test "a low reading isn't blamed for a power cut long after the program fell silent" {
+  with_note_file(() => {
+    _ = start_recording("battery 2\n")
+    wait(1h)
+    power_loss()
+    set_boot("b")
+    record("")
+    expect headings()[1] == "1 x unknown (the machine had rebooted)"
+    expect report_text().count("no recent battery reading") == 1
+  })
+}

@@ -17,6 +17,7 @@ pub type Event =
   | battery(Battery)
   | shutdown
   // These are what the keeper saw for itself.
+  | reading_expired
   | stop_requested(signal: u8)
   | exited(code: u8)
   | killed(signal: u8)

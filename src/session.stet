@@ -1,4 +1,5 @@
 // The part of a run that's the same wherever its lines come from.
+import ./ending
 import ./gauge { Gauge }
 import ./machine
 import ./notes { Event, Parser }
@@ -9,7 +10,13 @@ pub const chunk_bytes = 1024
 
 const check_interval = 30s
 
-pub type Session { recorder: Recorder, parser: Parser, gauge: Gauge?, next_check: MonotonicTime }
+pub type Session {
+  recorder: Recorder,
+  parser: Parser,
+  gauge: Gauge?,
+  next_check: MonotonicTime,
+  reading_expires: Duration? = none,  // as a time since boot
+}
 
 pub fn start(path: Path, battery: Path?) -> Session {
   Session {
@@ -20,10 +27,26 @@ pub fn start(path: Path, battery: Path?) -> Session {
   }
 }
 
-pub fn Session.note(edit self, event: Event) { @recorder.note(event) }
+pub fn Session.note(edit self, event: Event) {
+  @recorder.note(event)
+  if event is :battery(_) {
+    @reading_expires = machine.time_since_boot() + ending.max_reading_age
+  }
+}
 
 pub fn Session.feed(edit self, chunk: [u8]) {
-  for event in @parser.feed(chunk) { @recorder.note(event) }
+  for event in @parser.feed(chunk) { @note(event) }
+}
+
+fn Session.check_battery(edit self) {
+  now = machine.time_since_boot()
+  if edit @gauge is some(cell) and cell.sample(now) is some(battery) { @note(:battery(battery)) }
+
+  // If a run falls silent after a low reading, only a later note can show that it lived on.
+  if @reading_expires is some(expiry) and now > expiry {
+    @reading_expires = none
+    @note(:reading_expired)
+  }
 }
 
 // Does the work that mustn't wait for a line, if it's due. Returns how long until it's due again.
@@ -32,9 +55,7 @@ pub fn Session.check(edit self) -> Duration {
   if now >= @next_check {
     @next_check = now + check_interval
     @recorder.catch_up()
-    if edit @gauge is some(cell) and cell.sample(machine.time_since_boot()) is some(battery) {
-      @recorder.note(:battery(battery))
-    }
+    @check_battery()
   }
 
   @next_check - now
@@ -42,8 +63,8 @@ pub fn Session.check(edit self) -> Duration {
 
 // Writes the run's last notes. Returns false if some never reached the disk.
 pub fn Session.finish(edit self, last_words: [Event]) -> Bool {
-  if @parser.finish() is some(event) { @recorder.note(event) }
-  for event in last_words { @recorder.note(event) }
+  if @parser.finish() is some(event) { @note(event) }
+  for event in last_words { @note(event) }
   @recorder.catch_up()
   not @recorder.is_behind()
 }

@@ -37,6 +37,7 @@ pub fn of_event(event: Event) -> Text {
     :unrecognized(text) => "unrecognized line: {label(text)}"
     :battery(battery) => "battery {of_battery(battery)}"
     :shutdown => "shutdown"
+    :reading_expired => "no recent battery reading"
     :stop_requested(number) => "asked to stop by {signal(number)}"
     :exited(code) => "exited with {code}"
     :killed(number) => "ended by {signal(number)}"
