@@ -1,5 +1,6 @@
 // The command line of lastwords.
 import cli
+import exec
 import io
 import ./catalog { Capacity }
 import ./json_report
@@ -8,11 +9,14 @@ import ./note_file { Settings }
 import ./notes { Percent }
 import ./ring { SlotCount }
 import ./snapshot
+import ./supervisor
 import ./text_report
 
 // Keeps notes of what a program is doing, and works out how each of its runs ended.
 type Action =
-  | init(file: cli.File, Init)      // reserve the space for a new note file
+  | init(file: cli.File, Init)  // reserve the space for a new note file
+  // start a run of a program that writes its notes to descriptor 3
+  | run(file: cli.File, program: cli.Setting, arguments: List<Text>, Run)
   | record(file: cli.File, Record)  // start a run, and keep the notes on standard input
   | report(file: cli.File, Report)  // print the counts and the examples
 
@@ -25,6 +29,12 @@ data Init {
 }
 
 Init is cli.Cli { low_battery as "--low-battery PERCENT" }
+
+data Run {
+  battery: cli.File?,  // a folder in /sys/class/power_supply to take readings from
+}
+
+Run is cli.Cli { battery as "--battery FOLDER" }
 
 data Record {
   battery: cli.File?,     // a folder in /sys/class/power_supply to take readings from
@@ -58,6 +68,10 @@ fn report(path: Path, options: Report) -> u8 {
 fn perform(action: Action) -> u8 {
   match action {
     :init(file, options) => init(file.path(), options)
+    :run(file, program, arguments, options) => {
+      command = exec.any_program(program.setting(), arguments)
+      supervisor.run(file.path(), options.battery?.path(), command)
+    }
     :record(file, options) => listener.record(file.path(), options.battery?.path(), options.grace)
     :report(file, options) => report(file.path(), options)
   }

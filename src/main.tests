@@ -1,4 +1,5 @@
 // These tests run the real main on a simulated machine.
+import exec { Script, Scripts }
 import sim
 import tasks
 import server/scenarios {
@@ -189,5 +190,31 @@ test "a low reading isn't blamed for a power cut long after the program fell sil
     record("")
     expect headings()[1] == "1 x unknown (the machine had rebooted)"
     expect report_text().count("no recent battery reading") == 1
+  })
+}
+
+// test/run.sh has more about `run`, since a simulated child can't crash or write to descriptor 3.
+test "run passes on the program's exit code, and a request to stop" {
+  with_note_file(() => {
+    Exec.register("quitter", Script { code: 3 })
+    Exec.register("sleeper", Script { steps: [:sleep(1h)] })
+    expect run_command("run notes -- quitter --flag").exit_code == 3
+
+    keeper = start_command("run notes sleeper")
+    wait(1m)
+    keeper.signal(:term)
+    expect keeper.wait_for_exit(1s) == 143
+    record("")
+    expect headings()[0] == "2 runs counted: 1 orderly, 1 exited"
+  })
+}
+
+test "run doesn't start a program whose run couldn't be counted" {
+  with_note_file(() => {
+    Exec.register("tracker", Script {})
+    set_disk_fault(:error)
+    expect run_command("run notes tracker").exit_code == 125
+    set_disk_fault(:ok)
+    expect Exec.calls.is_empty()
   })
 }

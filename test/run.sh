@@ -7,3 +7,91 @@ fail() { echo "$*"; exit 1; }
 # The space is really allocated, with no holes.
 "$PROGRAM" init notes > /dev/null
 [ $(($(stat -c '%b * %B' notes))) -ge "$(stat -c %s notes)" ] || fail "the file is sparse"
+
+# Runs a shell line under the keeper, and checks the exit code and the verdict.
+check() {
+  code=0
+  "$PROGRAM" run notes -- sh -c "$3" > out 2> err || code=$?
+  [ "$code" = "$1" ] || fail "$3: expected exit code $1, but got $code: $(cat err)"
+  expect_verdict "$2"
+}
+
+expect_verdict() {
+  "$PROGRAM" report notes > report
+  grep -qxF "Not counted until the next start: $1" report || fail "expected $1 in $(cat report)"
+}
+
+expect_text() { grep -qF -- "$2" "$1" || fail "expected '$2' in $(cat "$1")"; }
+
+wait_for_note() {
+  for _ in $(seq 300); do
+    "$PROGRAM" report notes | grep -qF -- "$1" && return
+    sleep 0.1
+  done
+  fail "the note '$1' never came"
+}
+
+# Signals a keeper once its program has made the note, and checks the exit code.
+signal_keeper() {
+  "$PROGRAM" run notes -- sh -c "$4" &
+  keeper=$!
+  wait_for_note "$3"
+  expect_verdict "still running"
+  kill -s "$1" "$keeper"
+  code=0
+  wait "$keeper" || code=$?
+  [ "$code" = "$2" ] || fail "SIG$1: expected exit code $2, but got $code"
+}
+
+ulimit -c 0
+
+# The program keeps its own streams.
+echo hello | check 0 "orderly shutdown" 'cat; echo shutdown >&3'
+expect_text out hello
+
+check 139 "crashed with SIGSEGV" 'echo "begin sync phone" >&3; kill -SEGV $$'
+expect_text report "unfinished: sync phone"
+check 134 "crashed with SIGABRT" 'echo shutdown >&3; kill -ABRT $$'
+check 137 "killed by SIGKILL" 'kill -KILL $$'
+check 7 "exited with 7" 'exec 3>&-; sleep 0.2; exit 7'
+
+# Lines that are still in the pipe when the program dies are kept, and a full pipe loses none.
+check 139 "crashed with SIGSEGV" '
+  echo "begin flash" >&3
+  yes "note $(printf %0200d 0)" | head -n 1000 >&3
+  echo "note the last words" >&3
+  kill -SEGV $$'
+expect_text report "unfinished: flash"
+expect_text report "971 notes not kept"
+expect_text report "note the last words"
+
+# A process that's left behind with the pipe doesn't hold the keeper up, or hold its lock.
+check 0 "exited with 0" 'sleep 100 & echo $! > leftover'
+check 0 "exited with 0" 'kill "$(cat leftover)"'
+
+signal_keeper TERM 143 "note plain" 'echo "note plain" >&3; exec sleep 100'
+expect_verdict "orderly shutdown"
+signal_keeper TERM 1 "note failing" \
+  'trap "exit 1" TERM; echo "note failing" >&3; while sleep 0.1; do :; done'
+expect_verdict "exited with 1"
+signal_keeper USR1 138 "note user" 'echo "note user" >&3; exec sleep 100'
+expect_verdict "killed by SIGUSR1"
+
+# The machine hasn't rebooted, so a low battery isn't to blame.
+signal_keeper KILL 137 "begin gps" 'printf "battery 1\nbegin gps\n" >&3; exec sleep 100'
+
+code=0
+"$PROGRAM" run notes ./missing 2> err || code=$?
+[ "$code" = 127 ] || fail "a missing program gave $code"
+expect_verdict "couldn't be started"
+expect_text report "1 x unknown (the keeper died, but the machine stayed up) during gps"
+expect_text report "12 runs counted: 2 orderly, 3 crashed, 2 killed, 4 exited, 1 unknown"
+
+# A power supply's folder is a link in /sys.
+mkdir cell
+ln -s cell supply
+echo 42 > cell/capacity
+echo Charging > cell/status
+"$PROGRAM" run notes --battery supply true
+expect_verdict "exited with 0"
+expect_text report "battery: 42%, charging"

@@ -1,0 +1,124 @@
+// Runs a program as the keeper's child, so that the keeper sees for itself how it ends.
+import error
+import exec
+import io
+import net
+import sockets
+import tasks
+import unix { SignalKind }
+import ./ending
+import ./notes { Event }
+import ./session { Session }
+
+// Whoever signals the keeper means the program.
+const forwarded: List<SignalKind> = [:term, :int, :hup, :quit, :usr1, :usr2]
+
+// Once the program has ended, all that it wrote is in the pipe, and no pipe holds more than this
+// unless root has raised the limit. A process that it left behind could go on writing forever.
+const max_pipe_bytes = 1 << 20
+
+type Ended = exited(code: u8) | killed(signal: u8)
+
+type Supervisor { run: Session, child: exec.Child, was_asked_to_stop: Bool = false }
+
+// The program shares the keeper's streams and process group, and writes its lines to descriptor 3.
+fn spawn(command: Command, take notes_end: net.Conn) -> exec.StartResult {
+  options = exec.Start {
+    input: :inherit,
+    output: :inherit,
+    error: :inherit,
+    extra_fds: [notes_end.id()],
+  }
+
+  started = exec.start(command, options)
+  Net.close(notes_end)
+  started
+}
+
+fn Supervisor.forward(edit self, signal: SignalKind) {
+  if signal is :term | :int {
+    @was_asked_to_stop = true
+    @run.note(:stop_requested(u8(signal.number)))
+  }
+
+  if not Exec.has_ended(@child) and Exec.signal(@child, signal, false) is :failed(reason) {
+    Log.line("lastwords: the program can't be signaled: {reason}")
+  }
+}
+
+// Returns false once no process has the pipe open.
+fn receive(pipe: net.Conn, edit chunk: List<u8>) -> Bool {
+  Net.read(pipe, edit chunk, session.chunk_bytes) is not :closed | :malformed
+}
+
+fn Supervisor.watch(edit self, pipe: net.Conn, signals: sockets.SignalQueue) -> Ended {
+  var is_open = true
+  loop {
+    patience = @run.check()
+    var chunk = List<u8>()
+    child = @child.id()
+    (_, status, received) = tasks.race(
+      () => if is_open { is_open = receive(pipe, edit chunk) } else { _ = tasks.sleep(forever) },
+      () => exec.wait_for_end(child),
+      () => signals.next(patience),
+    )
+
+    @run.feed(chunk)
+    if received is some(signal) { @forward(signal) }
+    match status {
+      :exited(code) => return :exited(u8(code))
+      :killed(signal) => return :killed(u8(signal))
+      :timed_out => {}
+      :gone => panic("the program is only waited for here")
+    }
+  }
+}
+
+fn drain(pipe: net.Conn) -> List<u8> {
+  var rest = List<u8>()
+  while Net.read_some(pipe, edit rest, max_pipe_bytes - rest.size) is :ok(count) and count > 0 {}
+  rest
+}
+
+// Returns the exit code that a shell would give for the program.
+fn Supervisor.supervise(edit self, pipe: net.Conn, signals: sockets.SignalQueue) -> u8 {
+  ended = @watch(pipe, signals)
+  @run.feed(drain(pipe))
+
+  // Ctrl-C goes to both processes, and the program may have been the first to react.
+  while signals.next(0s) is some(signal) { @forward(signal) }
+
+  (last, exit_code) = match ended {
+    :exited(code) => (Event.exited(code), code)
+    :killed(signal) => (Event.killed(signal), 128 + signal)
+  }
+
+  // A program that stops when it's asked to needn't write its own shutdown mark.
+  has_obeyed = @was_asked_to_stop and ending.is_clean_exit(last)
+  finish(edit @run, if has_obeyed { [:shutdown, last] } else { [last] })
+  exit_code
+}
+
+fn finish(edit run: Session, take last_words: List<Event>) {
+  if not run.finish(last_words) { Log.line("lastwords: the last notes weren't saved") }
+}
+
+// Returns the program's exit code. As in a shell, that's 127 if it's missing, and 126 if it can't
+// be run for another reason.
+pub fn run(path: Path, battery: Path?, command: Command) -> u8 {
+  sockets.receive_signals(forwarded, signals => {
+    :ok(pipe, notes_end) = Exec.pipe() else fail error.other("a pipe can't be made")
+    var current = session.start(path, battery)
+    (exit_code, reason): (u8, LogLine) = match spawn(command, notes_end) {
+      :started(child) => {
+        var supervisor = Supervisor { run: current, child }
+        return supervisor.supervise(pipe, signals)
+      }
+      :not_runnable => (126, "it isn't a program")
+      :failed(why) => (if why is :missing { 127 } else { 126 }, "{why}")
+    }
+
+    finish(edit current, [:not_started])
+    io.report(exit_code, "lastwords: the program can't be started: {reason}")
+  })
+}
