@@ -7,6 +7,7 @@
 // Linux goes on serving bytes that never reached the disk. So a save always begins with that one,
 // and the other is only touched once this process has seen a sync succeed.
 import io
+import ./disk
 import ./frame
 
 const stamp_bytes = 8
@@ -60,6 +61,5 @@ pub fn Mirror.save(edit self, file: io.File, value: [u8]) {
 
 fn Mirror.write_suspect(edit self, file: io.File, value: [u8]) {
   @stamp += 1
-  file.write_at(@offset + Int(@suspect) * @copy_bytes, encode(@stamp, value))
-  file.sync()
+  disk.overwrite(file, @offset + Int(@suspect) * @copy_bytes, encode(@stamp, value))
 }

@@ -2,6 +2,7 @@
 import bytes
 import error
 import io
+import ./disk
 import ./ledger { Launch, Ledger }
 import ./machine
 import ./mirror { Mirror }
@@ -38,8 +39,7 @@ fn save(take copies: Mirror, file: io.File, state: Ledger) -> Mirror {
 }
 
 fn write_all_slots(file: io.File, run: Size, written: Ring) {
-  file.write_at(note_file.slots_offset, slots.encode_all(run, written))
-  file.sync()
+  disk.overwrite(file, note_file.slots_offset, slots.encode_all(run, written))
 }
 
 // Counts the runs that have ended, and then reuses the slots.
@@ -86,8 +86,7 @@ pub fn Recorder.note(edit self, event: Event) {
   file = @file.take() else return @catch_up()
   {
     offset = note_file.slots_offset + slot * slots.slot_bytes
-    file.write_at(offset, slots.encode(@run, @ring, slot))
-    file.sync()
+    disk.overwrite(file, offset, slots.encode(@run, @ring, slot))
   } catch e {
     Log.line("lastwords: notes aren't being saved: {e}")
     return
