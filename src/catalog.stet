@@ -21,8 +21,6 @@ pub data Group {
   latest: Example? = none,  // This is none if there has been one run, or there's no room.
 }
 
-pub Group is Bytes
-
 pub type Catalog {
   pub readonly capacity: Capacity,
   pub readonly total: Size = 0,

@@ -1,5 +1,4 @@
 // Decides how a run ended, and says "unknown" unless its notes show it.
-import bytes { Bytes }
 import unix { SignalKind }
 import ./notes { Event, Note, Percent }
 import ./trace { Trace }
@@ -13,8 +12,6 @@ pub type Ending =
   | low_battery
   | unknown(Doubt)
 
-pub Ending is Bytes
-
 // What little is known about an unknown ending.
 pub table Doubt     | description: Str {
   interrupted_start | "it died while examining the previous run"
@@ -27,8 +24,6 @@ pub table Doubt     | description: Str {
 
 // An ending without its details.
 pub type Cause = orderly | crashed | killed | exited | not_started | low_battery | unknown
-
-pub Cause is Bytes
 
 pub fn Ending.cause(self) -> Cause {
   match self {

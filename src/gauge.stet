@@ -1,7 +1,7 @@
 // Reads a battery through Linux's power supply class, as in /sys/class/power_supply/battery.
 import io
 import ./ending
-import ./notes { Battery, Percent, Power }
+import ./notes { Battery, Power }
 
 // A reading that hasn't changed would only push activities out of the slots. So it's repeated just
 // often enough to stay fresh.
@@ -19,19 +19,13 @@ table power_of(status: Str) -> Power {
   _                                      => :unknown
 }
 
+fn read_attribute(path: Path) -> Text { copy io.read_text(path, max_attribute_bytes).trim() }
+
 fn read_battery(folder: Path) -> Battery {
   capacity: Path = "{folder}/capacity"
-  number = io.read_text(capacity, max_attribute_bytes).trim().to_int()
-  percent =
-    Percent.of(number else fail io.error(capacity, :invalid)) else fail io.error(capacity, :invalid)
-  status = io.read_text(
-    "{folder}/status",
-    max_attribute_bytes,
-  ) catch io.Error { reason: :missing, .. } {
-    ""
-  }
-
-  Battery { percent, power: power_of(status.trim()) }
+  percent = notes.parse_percent(read_attribute(capacity)) else fail io.error(capacity, :invalid)
+  status = read_attribute("{folder}/status") catch io.Error { reason: :missing, .. } { "" }
+  Battery { percent, power: power_of(status) }
 }
 
 // Returns a reading if there's one worth a slot. A gauge that fails doesn't stop the run, since its

@@ -39,6 +39,8 @@ test "a file that can't be used says why" {
 const huge: Size = 1 << 56
 const far_future = Moment.from_ms(500_000_000_000_000)
 
+data Encoded is Bytes { group: Group }
+
 // A group with one example takes more room than a second example does.
 test "the largest group fits in an example's space" {
   label: notes.Label = "x".repeat(notes.max_label_bytes)
@@ -48,7 +50,7 @@ test "the largest group fits in an example's space" {
   first = Example { run: huge, started_at: far_future, trace: longest }
   signature = Signature { ending: :unknown(:rebooted), activity: label }
   group = Group { signature, count: huge, last_run: huge, first }
-  expect bytes.encode(group).size <= slot_count * max_note_bytes + max_example_overhead
+  expect bytes.encode(Encoded { group }).size <= slot_count * max_note_bytes + max_example_overhead
 }
 
 test "the rest of the ledger fits in its space" {

@@ -1,5 +1,4 @@
 // What a run can say about itself, and the lines of text that it says it in.
-import bytes { Bytes }
 
 pub const max_label_bytes = 48  // With this, any note fits in a slot.
 
@@ -31,17 +30,17 @@ pub data Note {
   closes: Size? = none,  // For an `end`, this is the number of its `begin`.
 }
 
-pub Note is Bytes
-
 // Returns as much of the text as a note can hold, or none if it's blank.
 fn label(text: [u8]) -> Label? {
   whole = text.trim().utf8_lossy()
   Label.of(whole.first_bytes(max_label_bytes).trim())
 }
 
+pub fn parse_percent(digits: [u8]) -> Percent? { Percent.of(try digits.parse_digits(10)) }
+
 fn parse_battery(text: [u8]) -> Battery? {
   (digits, rest) = text.cut(' ')
-  percent = try Percent.of(try digits.parse_digits(10))
+  percent = try parse_percent(digits)
   word = rest else return Battery { percent, power: :discharging }
   if word == "charging".bytes { Battery { percent, power: :charging } } else { none }
 }

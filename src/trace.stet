@@ -1,5 +1,4 @@
 // Reconstructs what a run was doing from the notes that it left.
-import bytes { Bytes }
 import ./notes { Battery, Label, Note }
 
 // The notes of one run that survived, oldest first.
@@ -10,8 +9,6 @@ pub data Trace {
   // How many activities had to give up their slots before they had ended.
   forgotten: Size = 0,
 }
-
-pub Trace is Bytes
 
 pub data Activity { label: Label, since: Duration }
 pub data Reading { battery: Battery, at: Duration }
