@@ -31,6 +31,8 @@ pub type Catalog {
   claim @total == @groups.sum(group => group.count) + @ungrouped.values().sum()
   // The examples fit in their space.
   claim @groups.size + @groups.count(group => group.latest is not none) <= @capacity
+  // There's still a place for each cause that has no group yet.
+  claim @groups.size + Cause.all.count(cause => not has_group_for(@groups, cause)) <= @capacity
   // A latest example really is its group's latest run.
   claim every group in @groups {
     if group.latest is some(latest) { latest.run == group.last_run }
@@ -69,14 +71,14 @@ pub fn Catalog.ranked_groups(self) -> List<Group> {
   @groups.sorted_by(group => (group.signature.ending is :orderly, -Int(group.count)))
 }
 
-fn Catalog.has_group_for(self, cause: Cause) -> Bool {
-  @groups.any(group => group.signature.ending.cause() == cause)
+fn has_group_for(groups: [Group], cause: Cause) -> Bool {
+  groups.any(group => group.signature.ending.cause() == cause)
 }
 
 // A place is held for the first group of each cause. Otherwise one failure that strikes during many
 // activities could leave no room for the first crash.
 fn Catalog.admits_group(self, cause: Cause) -> Bool {
-  held = Cause.all.count(other => other != cause and not @has_group_for(other))
+  held = Cause.all.count(other => other != cause and not has_group_for(@groups, other))
   @groups.size + held < @capacity
 }
 
@@ -106,9 +108,14 @@ pub fn Catalog.add(edit self, signature: Signature, take example: Example) {
     every at, was in old @groups { was.signature == signature or @groups[at] == was }
   }
 
+  // The first run of each cause gets a group, whatever came before it.
+  claim if not has_group_for(old @groups, signature.ending.cause()) {
+    @groups.any(group => group.signature == signature and group.first == old example)
+  }
+
   // The run is counted in its own group, if there is one, and is kept while there's a free place.
   claim if @groups.any(group => group.signature == signature) {
-    any group in @groups {
+    @ungrouped == old @ungrouped and any group in @groups {
       group.signature == signature
         and group.last_run == @total
         and (old @example_count() == @capacity
