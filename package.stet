@@ -5,3 +5,5 @@ limits src/main.stet
   may read /proc/sys/kernel/random/boot_id, /sys/class/power_supply
   may edit args
   may run anything
+  only src/main may use exec.any_program
+  only src/supervisor may use programs

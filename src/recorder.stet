@@ -44,9 +44,13 @@ fn write_all_slots(file: io.File, run: Size, written: Ring) {
 
 // Counts the runs that have ended, and then reuses the slots.
 pub fn start(path: Path) -> Recorder {
+  claim Ledger.announce.calls.size <= 1  // One start is one run.
+
   // The slots aren't examined until this start is on record, in case that's what kills it.
   claim before note_file.read_slots(_, _, seen) {
-    last save(_, _, saved) returned _ and saved.started == seen.started
+    Ledger.announce.calls.size == 1
+      and last save(_, _, saved) returned _
+      and saved.started == seen.started
   }
 
   // The slots aren't wiped until a ledger that counts every earlier run has been saved.
