@@ -22,3 +22,32 @@
 4. An activity that finished is never blamed, and one that didn't isn't pushed out by chatter.
 5. A kill or a power cut at any moment loses nothing that was already counted.
 6. The file never grows, so a full disk doesn't stop the notes.
+
+## Other rules
+- Each note is synced before the next is written. A program that writes faster than the disk waits
+  on its pipe, and lines that are still in the pipe are lost in a power cut.
+- A new note replaces the oldest, other than unfinished activities, the latest battery reading and a
+  standing mark. Unfinished activities may hold half the slots. Beyond that the oldest are
+  forgotten, and the report says how many.
+- An `end` has to repeat its `begin`'s whole label, and closes the newest activity that has it.
+- A line that makes no sense, or that's cut off before its newline, is kept as unrecognized.
+- A clean exit is code 0, or SIGTERM or SIGINT, or a shell's 143 or 130. If the program ends that way
+  after `run` has passed on SIGTERM or SIGINT, the keeper writes the shutdown mark for it. With no
+  mark, even code 0 is `exited`.
+- `run` also passes on SIGHUP, SIGQUIT, SIGUSR1 and SIGUSR2. The program is killed if its keeper is.
+  A program that's missing gives exit code 127, and one that can't be run gives 126.
+- `record` exits with 0 at the end of its input, or with 143 or 130 if its grace runs out.
+- The battery is read every 30 seconds, and noted when it changes or every five minutes. A status
+  that the kernel doesn't know isn't taken for discharging. If no reading has come for ten minutes,
+  the keeper notes that once, so that an old low reading isn't blamed for a later reset.
+- A new group that finds every place taken gets a latest example's: the orderly shutdowns' first, and
+  then that of the group that has been quiet longest. One place is held for each cause.
+- If the disk fails during a run, the program goes on, and the notes are kept in memory and retried.
+  If they're never saved, the run is judged by those that were, and `record` exits with 125.
+- The space is reserved by writing it. A file system that never overwrites in place, such as Btrfs or
+  UBIFS, still needs a little free room.
+- A second keeper on the same file is refused, and isn't a run.
+- A file whose header or both copies of the counts are damaged is refused, and never reset. To start
+  afresh, remove it and run `init` again.
+- A report shows the oldest uncounted run apart from the counts. Only the next start can tell that
+  the machine rebooted, so until then a flat battery shows as unknown, with its last reading.
