@@ -58,6 +58,20 @@ pub fn is_clean_exit(event: Event) -> Bool {
   }
 }
 
+// Whether the keeper saw the program end, or fail to start.
+fn is_exit(event: Event) -> Bool { event is :exited(_) | :killed(_) | :not_started }
+
+fn is_orderly(evidence: Trace) -> Bool {
+  evidence.has_shutdown_mark()
+    and not evidence.is_damaged
+    and evidence.notes.all(note => not is_exit(note.event) or is_clean_exit(note.event))
+}
+
+// If the keeper outlived the program, it wasn't the power that failed.
+fn was_outlived(evidence: Trace) -> Bool {
+  evidence.notes.any(note => is_exit(note.event) or note.event is :input_ended)
+}
+
 fn has_flat_battery(evidence: Trace, now: Duration, low_battery: Percent) -> Bool {
   reading = evidence.last_reading() else return false
   reading.battery.percent <= low_battery
@@ -82,20 +96,62 @@ spec fn is_last_gasp(kept: [Note], at: Int, low_battery: Int) -> Bool {
     and every later in at + 1..kept.size { kept[later].event is not :battery(_) }
 }
 
+// The numbers are Linux's: 2 is SIGINT and 15 is SIGTERM.
+spec fn is_bad_exit(event: Event) -> Bool {
+  match event {
+    :exited(code) => code is not 0 | 130 | 143
+    :killed(signal) => signal is not 2 | 15
+    :not_started => true
+    else => false
+  }
+}
+
+// SIGILL, SIGTRAP, SIGABRT, SIGBUS, SIGFPE, SIGSEGV and SIGSYS.
+spec fn is_crash_signal(signal: u8) -> Bool { signal is 4..=8 | 11 | 31 }
+
+spec fn shows_shutdown(evidence: Trace) -> Bool {
+  not evidence.is_damaged
+    and (any at in 0..evidence.notes.size { is_standing_mark(evidence.notes, at) })
+    and every note in evidence.notes { not is_bad_exit(note.event) }
+}
+
+spec fn shows_flat_battery(evidence: Trace, rebooted: Bool?, low_battery: Int) -> Bool {
+  rebooted == true
+    and not evidence.is_damaged
+    and (any at in 0..evidence.notes.size { is_last_gasp(evidence.notes, at, low_battery) })
+    and every note in evidence.notes {
+      note.event is not :exited(_) | :killed(_) | :not_started | :input_ended
+    }
+}
+
+// Whether this is the label that the evidence calls for. It rules out a label that lacks its
+// evidence, and also unknown where there's enough.
+pub spec fn fits(how: Ending, evidence: Trace, rebooted: Bool?, low_battery: Int) -> Bool {
+  last = evidence.notes.last()?.event
+  (how is :orderly) == shows_shutdown(evidence) and match how {
+    :orderly => true
+    :crashed(signal) => last == :killed(signal) and is_crash_signal(signal)
+    :killed(signal) => last == :killed(signal) and not is_crash_signal(signal)
+    :exited(code) => last == :exited(code)
+    :not_started => last == :not_started
+    :low_battery => shows_flat_battery(evidence, rebooted, low_battery)
+    :unknown(hint) => last is not some(:killed(_) | :exited(_) | :not_started)
+      and not shows_flat_battery(evidence, rebooted, low_battery)
+      and (hint is :damaged_notes) == evidence.is_damaged
+      and match hint {
+        :interrupted_start => false
+        :damaged_notes => true
+        :input_ended => last == :input_ended
+        :rebooted => rebooted == true
+        :same_boot => rebooted == false
+        :no_evidence => rebooted is none
+      }
+  }
+}
+
 // `rebooted` says whether the next start was in another boot of the machine, if that's known.
 pub fn classify(evidence: Trace, rebooted: Bool?, low_battery: Percent) -> Ending {
-  // Every label but unknown has its evidence.
-  claim match result {
-    :orderly => not evidence.is_damaged
-      and any at in 0..evidence.notes.size { is_standing_mark(evidence.notes, at) }
-    :crashed(signal) | :killed(signal) => evidence.notes.last()?.event == :killed(signal)
-    :exited(code) => evidence.notes.last()?.event == :exited(code)
-    :not_started => evidence.notes.last()?.event == :not_started
-    :low_battery => rebooted == true
-      and not evidence.is_damaged
-      and any at in 0..evidence.notes.size { is_last_gasp(evidence.notes, at, low_battery) }
-    :unknown(_) => true
-  }
+  claim fits(result, evidence, rebooted, low_battery)
 
   // A segmentation fault or an abort is never hidden, by a mark, a low battery or anything else.
   claim if evidence.notes.last()?.event is some(:killed(signal)) and signal is 11 | 6 {
@@ -108,18 +164,16 @@ pub fn classify(evidence: Trace, rebooted: Bool?, low_battery: Percent) -> Endin
   }
 
   last = evidence.notes.last() else return :unknown(doubt(evidence, rebooted))
-  is_marked = evidence.has_shutdown_mark() and not evidence.is_damaged
-  if is_marked and is_clean_exit(last.event) { return :orderly }
+  if is_orderly(evidence) { return :orderly }
   match last.event {
     :killed(signal) => if is_fault(signal) { :crashed(signal) } else { :killed(signal) }
     :exited(code) => :exited(code)
     :not_started => :not_started
-    _ if is_marked => :orderly
-    // The keeper outlived the program, so it wasn't the power that failed.
-    :input_ended => :unknown(if evidence.is_damaged { :damaged_notes } else { :input_ended })
+    :input_ended if not evidence.is_damaged => :unknown(:input_ended)
     _
       if rebooted == true
         and not evidence.is_damaged
+        and not was_outlived(evidence)
         and has_flat_battery(evidence, last.at, low_battery) => :low_battery
     else => :unknown(doubt(evidence, rebooted))
   }

@@ -47,6 +47,13 @@ test "the battery is blamed only on a low, fresh, last reading and a reboot" {
   expect after_reboot([:battery(not_draining)]) == :unknown(:rebooted)
 }
 
+test "a later note doesn't hide an ending that the keeper saw" {
+  bad_exit = each(Event.exited(1), :killed(9), :killed(7), :not_started)
+  expect after_reboot([:shutdown, bad_exit, :remark("late")]) == :unknown(:rebooted)
+  seen = each(Event.exited(0), :input_ended)
+  expect after_reboot([draining(1), seen, :remark("late")]) == :unknown(:rebooted)
+}
+
 test "a damaged slot casts doubt on all but the keeper's own last note" {
   doubtful = trace_of([each(Event.shutdown, draining(1), :input_ended)])
   expect classify(Trace { ..doubtful, is_damaged: true }, true, 5) == :unknown(:damaged_notes)
