@@ -60,8 +60,39 @@ pub fn Catalog.example_count(self) -> Int {
   @groups.size + @groups.count(group => group.latest is not none)
 }
 
+// How many runs are counted in a group with this signature.
+pub spec fn Catalog.runs_in_group(self, signature: Signature) -> Int {
+  @groups.sum(group => if group.signature == signature { group.count } else { 0 })
+}
+
+pub spec fn Catalog.runs_without_group(self, cause: Cause) -> Int { @ungrouped.get(cause) else 0 }
+
+pub spec fn Catalog.runs_with_cause(self, cause: Cause) -> Int {
+  @groups.sum(group => if group.signature.ending.cause() == cause { group.count } else { 0 })
+    + @runs_without_group(cause)
+}
+
+// Whether the run is kept as an example of a group with this signature.
+pub spec fn Catalog.shows(self, signature: Signature, example: Example) -> Bool {
+  any group in @groups {
+    group.signature == signature and (group.first == example or group.latest == example)
+  }
+}
+
+// Whether a run has a group or can get one. It can unless every place has a first example, or is
+// held for another cause that has none.
+pub spec fn Catalog.has_room_for(self, signature: Signature) -> Bool {
+  waiting = Cause.all.count(
+    cause => cause != signature.ending.cause()
+      and every group in @groups { group.signature.ending.cause() != cause }
+  )
+  @groups.size + waiting < @capacity or any group in @groups { group.signature == signature }
+}
+
 // Returns how many runs ended for this cause, with or without a group.
 pub fn Catalog.count_of(self, cause: Cause) -> Int {
+  claim result == @runs_with_cause(cause)
+
   grouped = @groups.filter(group => group.signature.ending.cause() == cause)
   grouped.sum(group => group.count) + (@ungrouped.get(cause) else 0)
 }
@@ -95,6 +126,42 @@ fn drop_second_example(edit groups: List<Group>) {
 pub fn Catalog.add(edit self, signature: Signature, take example: Example) {
   require example.run == @total + 1
   claim @total == old @total + 1 and @capacity == old @capacity
+
+  // The run is counted in its own group if there's room, and otherwise under its own cause alone.
+  claim every other: Signature {
+    @runs_in_group(other)
+      == (old self).runs_in_group(other)
+        + Int(other == signature and (old self).has_room_for(signature))
+  }
+
+  claim every cause: Cause {
+    @runs_with_cause(cause)
+      == (old self).runs_with_cause(cause) + Int(cause == signature.ending.cause())
+  }
+
+  claim every cause: Cause {
+    @runs_without_group(cause)
+      == (old self).runs_without_group(cause)
+        + Int(cause == signature.ending.cause() and not (old self).has_room_for(signature))
+  }
+
+  // No run goes without a group while more than six places have no first example.
+  claim if old @groups.size + 6 < @capacity { @groups.any(group => group.signature == signature) }
+
+  // No example is made up, or moved to another group.
+  claim every kind: Signature {
+    every kept: Example {
+      if @shows(kind, kept) {
+        (old self).shows(kind, kept) or (kind == signature and kept == old example)
+      }
+    }
+  }
+
+  // A second example only gives way to a newer one, or to a new group that needs its place.
+  claim @example_count() >= old @example_count()
+  claim if old @example_count() < @capacity {
+    every at, was in old @groups { was.signature == signature or @groups[at] == was }
+  }
 
   // No group is ever dropped or loses its first example, and no other group's count changes.
   claim @groups.size >= old @groups.size and every at, was in old @groups {
