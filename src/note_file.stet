@@ -70,6 +70,13 @@ pub fn load(file: io.File) -> Contents {
 
 // Returns what the slots have of the ledger's oldest uncounted run.
 pub fn read_slots(file: io.File, settings: Settings, state: Ledger) -> Trace {
+  claim if succeeds {
+    last io.File.read_exact(_, offset, size) returned some(area)
+      and offset == slots_offset
+      and size == settings.slots * slots.slot_bytes
+      and result == slots.read_trace(area, settings.slots, state.catalog.total + 1)
+  }
+
   area = read_part(file, slots_offset, settings.slots_bytes())
   slots.read_trace(area, settings.slots, state.oldest_uncounted())
 }

@@ -34,6 +34,10 @@ fn take_lock(path: Path) -> io.File {
 }
 
 fn save(take copies: Mirror, file: io.File, state: Ledger) -> Mirror {
+  claim if succeeds {
+    last Mirror.save(_, _, value) returned _ and value == bytes.encode(state)
+  }
+
   copies.save(file, bytes.encode(state))
   copies
 }
@@ -44,18 +48,51 @@ fn write_all_slots(file: io.File, run: Size, written: Ring) {
 
 // Counts the runs that have ended, and then reuses the slots.
 pub fn start(path: Path) -> Recorder {
-  claim Ledger.announce.calls.size <= 1  // One start is one run.
+  claim Ledger.announce.calls.size <= 1 and Ledger.settle.calls.size <= 1  // One start is one run.
 
   // The slots aren't examined until this start is on record, in case that's what kills it.
   claim before note_file.read_slots(_, _, seen) {
-    Ledger.announce.calls.size == 1
-      and last save(_, _, saved) returned _
-      and saved.started == seen.started
+    Ledger.announce.calls.size == 1 and last save(_, _, saved) returned _ and identical(saved, seen)
+  }
+
+  // The counts go on from the file's, and runs are judged by its slots, its settings and this boot.
+  claim before Ledger.announce(state, boot) {
+    last note_file.load returned loaded
+      and identical(state, loaded.ledger)
+      and last machine.boot_id returned current
+      and boot == current
+  }
+
+  claim before Ledger.settle(state, evidence, low_battery, launch) {
+    last note_file.load returned loaded
+      and low_battery == loaded.settings.low_battery
+      and last note_file.read_slots(_, settings, seen) returned found
+      and settings == loaded.settings
+      and identical(seen, state)
+      and evidence == found
+      and last machine.boot_id returned current
+      and launch.boot == current
+  }
+
+  // What's saved, and then examined, is the ledger as the latest of those two steps left it.
+  claim before save(_, _, state) {
+    if Ledger.settle called {
+      any Ledger.settle(settled) returned _ { identical(state, settled) }
+    } else {
+      any Ledger.announce(announced) returned _ { identical(state, announced) }
+    }
   }
 
   // The slots aren't wiped until a ledger that counts every earlier run has been saved.
   claim before write_all_slots(_, run, _) {
     last save(_, _, saved) returned _ and saved.started == run and saved.catalog.total == run - 1
+  }
+
+  // A run only begins once it's on record, and its notes carry its own number.
+  claim if succeeds {
+    last save(_, _, saved) returned _
+      and saved.started == result.run
+      and saved.catalog.total == result.run - 1
   }
 
   began = machine.time_since_boot()

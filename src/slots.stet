@@ -35,10 +35,30 @@ fn has_gap(kept: [Note], slot_count: SlotCount) -> Bool {
 
 // Returns what the slots have of this run.
 pub fn read_trace(area: [u8], slot_count: SlotCount, run: Size) -> Trace {
+  used = area.chunks(slot_bytes).filter(contents => contents.any(byte => byte != 0))
+  trace_of(used.map(contents => decode(contents)), slot_count, run)
+}
+
+// `used` has each slot that isn't blank, or none for one that can't be read.
+fn trace_of(used: [Slot?], slot_count: SlotCount, run: Size) -> Trace {
+  // The notes are this run's and no other's, with none left out, in the order that they were made.
+  claim every note in result.notes {
+    any slot in used { slot?.run == run and slot?.note == note }
+  }
+
+  claim every slot in used {
+    if slot is some(intact) {
+      intact.run != run or result.notes.has(intact.note)
+    } else {
+      result.is_damaged
+    }
+  }
+
+  claim every at in 1..result.notes.size { result.notes[at - 1].number <= result.notes[at].number }
+
   var found = Trace {}
-  for contents in area.chunks(slot_bytes) {
-    if contents.all(byte => byte == 0) { continue }
-    match decode(contents) {
+  for contents in used {
+    match contents {
       some(slot) if slot.run == run => {
         found.notes.push(slot.note)
         found.forgotten = max(found.forgotten, slot.forgotten)
