@@ -16,6 +16,11 @@ pub fn open(area: [u8]) -> [u8]? {
   if area.le32(0) == crc.crc32c(0, checked) { checked[4..] } else { none }
 }
 
+// A frame reads back, whatever an older and longer one has left after it.
+pub proof fn reads_back(payload: [u8], area: [u8]) {
+  claim if seal(payload) returns sealed and sealed.is_prefix_of(area) { open(area) == payload }
+}
+
 // Fills the rest of an area with zeros.
 pub fn padded(take contents: List<u8>, area_bytes: Size) -> List<u8> {
   require contents.size <= area_bytes

@@ -10,6 +10,8 @@ import io
 import ./disk
 import ./frame
 
+part proofs/mirror
+
 const stamp_bytes = 8
 pub const overhead = frame.overhead + stamp_bytes
 
@@ -19,6 +21,8 @@ pub type Mirror { offset: Size, copy_bytes: Size, stamp: u64, suspect: Side }
 type Side = left | right
 
 fn Side.other(self) -> Side {
+  claim result != self
+
   if self is :left { :right } else { :left }
 }
 
@@ -36,8 +40,31 @@ pub fn initial(value: [u8], copy_bytes: Size) -> List<u8> {
   frame.padded(encode(0, value), copy_bytes) + frame.padded(encode(1, value), copy_bytes)
 }
 
+// Whether this mirror suits copies that read back with these stamps, or none for a damaged one.
+spec fn Mirror.follows(self, left: u64?, right: u64?) -> Bool {
+  (first, second) = if @suspect is :left { (left, right) } else { (right, left) }
+  second is some(spared) and spared <= (first else spared) <= @stamp
+}
+
+spec fn Mirror.offset_of(self, side: Side) -> Int {
+  if side is :left { @offset } else { @offset + @copy_bytes }
+}
+
 // Reads the copies that were found at `offset`. Returns none if neither is intact.
 pub fn load(copies: [u8], offset: Size) -> (Mirror, List<u8>)? {
+  spec on_left = decode(copies[..copies.size / 2])
+  spec on_right = decode(copies[copies.size / 2..])
+
+  // The value is that of the intact copy with the highest stamp, if there is one.
+  claim (result is none) == (on_left is none and on_right is none)
+  claim if result is some((loaded, value)) {
+    [on_left, on_right].any(found => found?.stamp == loaded.stamp and found?.value == value)
+      and [on_left, on_right].all(found => (found?.stamp else 0) <= loaded.stamp)
+  }
+
+  // The copy to write first is the damaged one, or else the one that was written last.
+  claim if result is some((loaded, _)) { loaded.follows(on_left?.stamp, on_right?.stamp) }
+
   copy_bytes = copies.size / 2
   (newest, suspect) = match (decode(copies[..copy_bytes]), decode(copies[copy_bytes..])) {
     (some(left), some(right)) if left.stamp > right.stamp => (left, Side.left)
@@ -53,6 +80,27 @@ pub fn load(copies: [u8], offset: Size) -> (Mirror, List<u8>)? {
 // If this fails, the file has the old value or the new one.
 pub fn Mirror.save(edit self, file: io.File, value: [u8]) {
   require value.size + overhead <= @copy_bytes
+
+  // The suspect copy is written first, and the other only once that has been synced.
+  claim before disk.overwrite(target, at, contents) {
+    identical(target, file)
+      and if disk.overwrite never called {
+        at == (old self).offset_of(old @suspect) and contents == encode(old @stamp + 1, value)
+      } else {
+        disk.overwrite.calls.size == 1
+          and last disk.overwrite returned _
+          and at == (old self).offset_of((old @suspect).other())
+          and contents == encode(old @stamp + 2, value)
+      }
+  }
+
+  // A save that succeeds is in both copies, and the next will begin with the newer one.
+  claim if succeeds {
+    disk.overwrite.calls.size == 2
+      and disk.overwrite never failed
+      and @stamp == old @stamp + 2
+      and @suspect != old @suspect
+  }
 
   @write_suspect(file, value)
   @suspect = @suspect.other()

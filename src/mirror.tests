@@ -35,7 +35,11 @@ test "with both copies damaged there's no value" {
 
 // A save makes four changes, so the last of these counts lets it finish.
 type Changes = Int where 0 <= it <= 4
-type Fault = failure(after: Changes) | power_cut(after: Changes, seed: u8)
+
+type Fault =
+  | failure(after: Changes)
+  | failure_and_eviction(after: Changes)
+  | power_cut(after: Changes, seed: u8)
 
 // Tries a save under each fault in turn. The value may never go back past one that was saved.
 fn survive(faults: [Fault]) {
@@ -45,7 +49,7 @@ fn survive(faults: [Fault]) {
   for index, fault in faults {
     attempt = u8(index + 1)
     match fault {
-      :failure(after) => Disk.failing_changes = [after]
+      :failure(after) | :failure_and_eviction(after) => Disk.failing_changes = [after]
       :power_cut(after, _) => Disk.power_loss_after = after
     }
 
@@ -56,6 +60,7 @@ fn survive(faults: [Fault]) {
 
     Disk.failing_changes = []
     if fault is :power_cut(_, seed) { Disk.restart(seed) }
+    if fault is :failure_and_eviction(_) { Disk.drop_cache() }
     found = reopen().1
     expect found == version(found[0]) and saved <= found[0] <= attempt
   }

@@ -60,6 +60,13 @@ fn read_part(file: io.File, offset: Size, size: Size) -> List<u8> {
 }
 
 pub fn load(file: io.File) -> Contents {
+  claim if succeeds {
+    last mirror.load returned some((copies, saved))
+      and result.copies == copies
+      and bytes.try_decode<Ledger>(saved) is some(state)
+      and identical(result.ledger, state)
+  }
+
   settings = read_settings(file)
   offset = settings.ledger_offset()
   area = read_part(file, offset, 2 * settings.ledger_copy_bytes())

@@ -34,8 +34,9 @@ fn take_lock(path: Path) -> io.File {
 }
 
 fn save(take copies: Mirror, file: io.File, state: Ledger) -> Mirror {
+  claim before Mirror.save(given, _, value) { given == old copies and value == bytes.encode(state) }
   claim if succeeds {
-    last Mirror.save(_, _, value) returned _ and value == bytes.encode(state)
+    Mirror.save.calls.size == 1 and any Mirror.save(left) returned _ { result == left }
   }
 
   copies.save(file, bytes.encode(state))
@@ -80,6 +81,15 @@ pub fn start(path: Path) -> Recorder {
       any Ledger.settle(settled) returned _ { identical(state, settled) }
     } else {
       any Ledger.announce(announced) returned _ { identical(state, announced) }
+    }
+  }
+
+  // Each save knows which copy the one before it wrote last.
+  claim before save(copies, _, _) {
+    if save called {
+      last save returned left and copies == left
+    } else {
+      last note_file.load returned loaded and copies == loaded.copies
     }
   }
 
