@@ -10,6 +10,9 @@
   and a loose contact all look the same.
 - **Which incidents are similar?** Taken as those with the same ending, whose newest unfinished
   activities begin with the same word. Orderly and flat-battery endings ignore the activity.
+- **May an activity be blamed when notes are damaged?** Taken as no, since its `end` may be the note
+  that was lost. Such a run is grouped by its ending alone. Its example still lists the activities
+  that have no `end`, under a warning.
 - **What if there are more groups than room?** No group is ever dropped. A run that would need a new
   one is counted under its cause, without an example.
 - **Should the tracker's program start if the note file can't be used?** Taken as no, since that run

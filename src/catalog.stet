@@ -48,9 +48,9 @@ pub fn Catalog.new(capacity: Capacity) -> Catalog {
 
 // An activity's first word names it, and the rest is detail, such as which file was being written.
 // A shutdown or a flat battery interrupts whatever is going on, so there the activity is
-// incidental.
+// incidental. If notes are damaged, any activity's `end` may be among them.
 pub fn signature_of(how: Ending, evidence: Trace) -> Signature {
-  if how is :orderly | :low_battery { return Signature { ending: how } }
+  if how is :orderly | :low_battery or evidence.is_damaged { return Signature { ending: how } }
   unfinished = evidence.unfinished()
   newest = unfinished.last() else return Signature { ending: how }
   Signature { ending: how, activity: Label.of(newest.label.cut(' ').0) }

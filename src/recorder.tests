@@ -112,3 +112,12 @@ test "a crash is counted once, however the starts that examine it die" (deaths: 
   expect state.catalog.total == state.started - 1
   expect 1 + on_record <= state.catalog.total <= 1 + deaths.size
 }
+
+test "an activity isn't blamed because the slot with its end has rotted" {
+  create()
+  record([:begin("sync"), :end("sync"), :killed(11)])
+  io.open_to_write("notes").write_at(note_file.slots_offset + slots.slot_bytes + 10, "rot")
+  record([])
+  expect counts() == [(:crashed(11), 1)]
+  expect saved_ledger().catalog.groups[0].signature.activity is none
+}
