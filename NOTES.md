@@ -47,6 +47,8 @@
   then that of the group that has been quiet longest. One place is held for each cause.
 - If the disk fails during a run, the program goes on, and the notes are kept in memory and retried.
   If they're never saved, the run is judged by those that were, and `record` exits with 125.
+- Slots that missed a write which a later note got past, or that were half rewritten when the power
+  was cut, count as damaged.
 - The space is reserved by writing it. A file system that never overwrites in place, such as Btrfs or
   UBIFS, still needs a little free room.
 - A second keeper on the same file is refused, and isn't a run.

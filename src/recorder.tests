@@ -121,3 +121,22 @@ test "an activity isn't blamed because the slot with its end has rotted" {
   expect counts() == [(:crashed(11), 1)]
   expect saved_ledger().catalog.groups[0].signature.activity is none
 }
+
+// The `end` reaches the disk. While the disk is failing, its slot and its `begin`'s are both
+// reused.
+test "nor because the power is cut while the slots are catching up" {
+  create()
+  var recorder = start("notes")
+  ticks = List.filled(3, Event.remark("tick"))
+  for event in [Event.begin("sync")] + ticks + [Event.end("sync")] { recorder.note(event) }
+  for _ in 0..21 {
+    Disk.write_at.answer_next(:failed(:busy))
+    recorder.note(:remark("tick"))
+  }
+
+  Disk.power_loss_after = 1
+  recorder.catch_up()
+  Disk.restart(each(0..60))
+  record([])
+  expect saved_ledger().catalog.groups[0].signature.activity is none
+}

@@ -34,6 +34,8 @@ pub fn Ring.note_in(self, slot: Size) -> Note {
   @entries[slot].note
 }
 
+pub fn Ring.number_sum(self) -> u32 { u32.wrap(@entries.sum(entry => entry.note.number)) }
+
 fn Entry.is_unfinished(self) -> Bool { @is_live and @note.event is :begin(_) }
 
 // Ends the newest unfinished activity with this label, and returns the number of its `begin`.

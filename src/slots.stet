@@ -7,12 +7,21 @@ import ./trace { Trace }
 
 pub const slot_bytes = 128  // This divides a sector, so no slot lies across two.
 
-data Slot { run: Size, forgotten: Size, note: Note }
+// `number_sum` adds up the numbers of the notes that all the slots should have had once this one
+// was written. A slot that missed a write has a lower number, so the newest note's sum gives it
+// away, however long ago that was. The first release didn't write a sum.
+data Slot { run: Size, forgotten: Size, note: Note, number_sum: u32? = none }
 Slot is Bytes { is_saved = true }
 
 pub fn encode(run: Size, written: Ring, slot: Size) -> List<u8> {
   if slot >= written.used_slots() { return frame.padded([], slot_bytes) }
-  contents = Slot { run, forgotten: written.forgotten, note: written.note_in(slot) }
+  contents = Slot {
+    run,
+    forgotten: written.forgotten,
+    note: written.note_in(slot),
+    number_sum: written.number_sum(),
+  }
+
   frame.padded(frame.seal(bytes.encode(contents)), slot_bytes)
 }
 
@@ -56,12 +65,15 @@ fn trace_of(used: [Slot?], slot_count: SlotCount, run: Size) -> Trace {
 
   claim every at in 1..result.notes.size { result.notes[at - 1].number <= result.notes[at].number }
 
-  var found = Trace {}
+  var found = Trace {}, newest = -1, expected_sum: u32? = none
   for contents in used {
     match contents {
       some(slot) if slot.run == run => {
         found.notes.push(slot.note)
         found.forgotten = max(found.forgotten, slot.forgotten)
+        if slot.note.number > newest {
+          (newest, expected_sum) = (slot.note.number, slot.number_sum)
+        }
       }
       some(_) => {}  // An earlier run left this, and it has been counted.
       none => found.is_damaged = true
@@ -69,6 +81,8 @@ fn trace_of(used: [Slot?], slot_count: SlotCount, run: Size) -> Trace {
   }
 
   found.notes.sort_by(note => note.number)
-  if has_gap(found.notes, slot_count) { found.is_damaged = true }
+  found_sum = u32.wrap(found.notes.sum(note => note.number & 0xffff_ffff))
+  is_stale = expected_sum is some(sum) and sum != found_sum
+  if is_stale or has_gap(found.notes, slot_count) { found.is_damaged = true }
   found
 }
