@@ -4,6 +4,7 @@ import io
 // The blocks already exist, so only the data is synced (fdatasync). A full sync would also commit
 // the file system's journal for each note, just for the file's times, and wear out the flash.
 pub fn overwrite(file: io.File, offset: Size, contents: [u8]) {
+  claim never uses files except [io.File.write_at, Disk.sync]
   claim before io.File.write_at(target, at, written) {
     identical(target, file) and at == offset and written == contents
   }

@@ -24,6 +24,7 @@ pub proof fn reads_back(payload: [u8], area: [u8]) {
 // Fills the rest of an area with zeros.
 pub fn padded(take contents: List<u8>, area_bytes: Size) -> List<u8> {
   require contents.size <= area_bytes
+  claim result.size == area_bytes
 
   contents.grow_to(area_bytes, 0)
   contents

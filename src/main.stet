@@ -3,14 +3,31 @@ import cli
 import exec
 import io
 import ./catalog { Capacity }
+import ./disk
 import ./json_report
 import ./listener
 import ./note_file { Settings }
 import ./notes { Percent }
+import ./recorder { Recorder }
 import ./ring { SlotCount }
 import ./snapshot
 import ./supervisor
 import ./text_report
+
+// The keeper only changes a file by these routes, which claim to stay inside the reserved space.
+// `exec.start` is listed because it could send a program's output to a file, though it's not asked
+// to.
+claim never uses files except [
+  files.read,
+  note_file.create,
+  io.open_to_write,
+  Disk.lock,
+  disk.overwrite,
+  exec.start,
+]
+
+claim never uses disk.overwrite except [recorder.start, Recorder.note, Recorder.catch_up]
+claim before io.open_to_write(create: may_create) { not may_create }
 
 // Keeps notes of what a program is doing, and works out how each of its runs ended.
 type Action =

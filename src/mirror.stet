@@ -16,7 +16,12 @@ const stamp_bytes = 8
 pub const overhead = frame.overhead + stamp_bytes
 
 // The copies are side by side, from `offset`. `suspect` is the one to write first.
-pub type Mirror { offset: Size, copy_bytes: Size, stamp: u64, suspect: Side }
+pub type Mirror {
+  pub readonly offset: Size,
+  pub readonly copy_bytes: Size,
+  stamp: u64,
+  suspect: Side,
+}
 
 type Side = left | right
 
@@ -37,6 +42,8 @@ fn decode(area: [u8]) -> Version? {
 
 // Returns both copies for a new file.
 pub fn initial(value: [u8], copy_bytes: Size) -> List<u8> {
+  claim result.size == 2 * copy_bytes
+
   frame.padded(encode(0, value), copy_bytes) + frame.padded(encode(1, value), copy_bytes)
 }
 
@@ -54,6 +61,10 @@ spec fn Mirror.offset_of(self, side: Side) -> Int {
 pub fn load(copies: [u8], offset: Size) -> (Mirror, List<u8>)? {
   spec on_left = decode(copies[..copies.size / 2])
   spec on_right = decode(copies[copies.size / 2..])
+
+  claim if result is some((loaded, _)) {
+    loaded.offset == offset and loaded.copy_bytes == copies.size / 2
+  }
 
   // The value is that of the intact copy with the highest stamp, if there is one.
   claim (result is none) == (on_left is none and on_right is none)
@@ -80,6 +91,9 @@ pub fn load(copies: [u8], offset: Size) -> (Mirror, List<u8>)? {
 // If this fails, the file has the old value or the new one.
 pub fn Mirror.save(edit self, file: io.File, value: [u8]) {
   require value.size + overhead <= @copy_bytes
+
+  claim @offset == old @offset and @copy_bytes == old @copy_bytes
+  claim before disk.overwrite(_, _, contents) { contents.size <= old @copy_bytes }
 
   // The suspect copy is written first, and the other only once that has been synced.
   claim before disk.overwrite(target, at, contents) {

@@ -36,9 +36,34 @@ fn Settings.ledger_copy_bytes(self) -> Size {
 
 pub fn Settings.file_bytes(self) -> Size { @ledger_offset() + 2 * @ledger_copy_bytes() }
 
+// Whether a write stays inside this many slots.
+pub spec fn is_in_slots(slot_count: Int, at: Int, size: Int) -> Bool {
+  slots_offset <= at and at + size <= slots_offset + slot_count * slots.slot_bytes
+}
+
+// Whether a write begins at one of the ledger's copies, and stays inside it.
+pub spec fn Settings.is_in_a_copy(self, at: Int, size: Int) -> Bool {
+  (at == @ledger_offset() or at == @ledger_offset() + @ledger_copy_bytes())
+    and size <= @ledger_copy_bytes()
+}
+
+// Such writes stay inside the file, and the header, the slots and the copies never share a block.
+pub proof fn parts_are_apart(settings: Settings, at: Int, size: Int) {
+  claim if is_in_slots(settings.slots, at, size) {
+    block_bytes <= at and at + size <= settings.ledger_offset() <= settings.file_bytes()
+  }
+
+  claim if settings.is_in_a_copy(at, size) {
+    at % block_bytes == 0 and settings.ledger_offset() <= at and at + size <= settings.file_bytes()
+  }
+}
+
 // Writes every byte, and doesn't just reserve them. Then no later write needs the file system to
 // find or convert a block.
 pub fn create(path: Path, settings: Settings) {
+  claim before io.save_new(_, contents) { contents.size == settings.file_bytes() }
+  claim if succeeds { io.save_new returned _ }
+
   header = concat([magic, frame.seal(bytes.encode(settings))])
   copies = mirror.initial(bytes.encode(Ledger.new(settings.examples)), settings.ledger_copy_bytes())
   io.save_new(path, frame.padded(header, settings.ledger_offset()) + copies)
@@ -60,6 +85,18 @@ fn read_part(file: io.File, offset: Size, size: Size) -> List<u8> {
 }
 
 pub fn load(file: io.File) -> Contents {
+  claim never uses files except [files.read]
+
+  // A file is only used if it has all its space.
+  claim every contents: List<u8> {
+    if succeeds and io.holds(file.name, contents) { contents.size >= result.settings.file_bytes() }
+  }
+
+  claim if succeeds {
+    result.copies.offset == result.settings.ledger_offset()
+      and result.copies.copy_bytes == result.settings.ledger_copy_bytes()
+  }
+
   claim if succeeds {
     last mirror.load returned some((copies, saved))
       and result.copies == copies

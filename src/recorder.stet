@@ -94,8 +94,20 @@ pub fn start(path: Path) -> Recorder {
   }
 
   // The slots aren't wiped until a ledger that counts every earlier run has been saved.
+  claim never uses disk.overwrite except [save, write_all_slots]
   claim before write_all_slots(_, run, _) {
     last save(_, _, saved) returned _ and saved.started == run and saved.catalog.total == run - 1
+  }
+
+  // It only writes to space that the file already has, and so will the run.
+  claim before disk.overwrite(_, at, written) {
+    last note_file.load returned loaded
+      and (loaded.settings.is_in_a_copy(at, written.size)
+        or note_file.is_in_slots(loaded.settings.slots, at, written.size))
+  }
+
+  claim if succeeds {
+    last note_file.load returned loaded and result.ring.slot_count == loaded.settings.slots
   }
 
   // A run only begins once it's on record, and its notes carry its own number.
@@ -133,6 +145,15 @@ fn reopen(path: Path, lock: io.File) -> io.File {
 // A failing disk mustn't take the program down with it. So this never fails, but keeps the note in
 // memory, and each later call tries again.
 pub fn Recorder.note(edit self, event: Event) {
+  claim @run == old @run and @ring.slot_count == old @ring.slot_count
+  claim before disk.overwrite(_, at, written) {
+    note_file.is_in_slots(old @ring.slot_count, at, written.size)
+  }
+
+  // Unless it says that it's behind, it has synced a write of this run's notes.
+  claim if not @is_behind() { last disk.overwrite returned _ }
+  claim before slots.encode(run, _, _) { run == old @run }
+
   slot = @ring.add(machine.time_since_boot() - @began, event)
   file = @file.take() else return @catch_up()
   {
@@ -150,6 +171,14 @@ pub fn Recorder.is_behind(self) -> Bool { @file is none }
 
 // Tries to write the notes that are only in memory, if there are any.
 pub fn Recorder.catch_up(edit self) {
+  claim @run == old @run and identical(@ring, old @ring)
+  claim before disk.overwrite(_, at, written) {
+    note_file.is_in_slots(old @ring.slot_count, at, written.size)
+  }
+
+  claim if old @is_behind() and not @is_behind() { last disk.overwrite returned _ }
+  claim before slots.encode(run, _, _) { run == old @run }
+
   if not @is_behind() { return }
   {
     file = reopen(@path, @lock)

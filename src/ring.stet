@@ -67,6 +67,8 @@ fn slot_to_reuse(entries: [Entry], slot_count: SlotCount) -> Size {
 
 // Makes a note of the event, and returns the slot that it has to be written to.
 pub fn Ring.add(edit self, at: Duration, event: Event) -> Size {
+  claim result < @slot_count and @slot_count == old @slot_count
+
   closes = if event is :end(label) { close(edit @entries, label) } else { none }
   for edit entry in @entries {
     if supersedes(event, entry.note.event) { entry.is_live = false }

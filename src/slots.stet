@@ -14,6 +14,8 @@ data Slot { run: Size, forgotten: Size, note: Note, number_sum: u32? = none }
 Slot is Bytes { is_saved = true }
 
 pub fn encode(run: Size, written: Ring, slot: Size) -> List<u8> {
+  claim result.size == slot_bytes
+
   if slot >= written.used_slots() { return frame.padded([], slot_bytes) }
   contents = Slot {
     run,
@@ -26,8 +28,15 @@ pub fn encode(run: Size, written: Ring, slot: Size) -> List<u8> {
 }
 
 pub fn encode_all(run: Size, written: Ring) -> List<u8> {
+  claim result.size == written.slot_count * slot_bytes
+
   var area = List<u8>()
-  for slot in 0..written.slot_count { area.append(encode(run, written, slot)) }
+  for slot in 0..written.slot_count {
+    invariant area.size == slot * slot_bytes
+
+    area.append(encode(run, written, slot))
+  }
+
   area
 }
 
