@@ -46,10 +46,21 @@ pub fn Catalog.new(capacity: Capacity) -> Catalog {
   Catalog { capacity }
 }
 
+// Whether it names the newest unfinished activity, or nothing where none can be blamed.
+pub spec fn Signature.blames_fairly(self, evidence: Trace) -> Bool {
+  if @ending is :orderly | :low_battery or evidence.is_damaged { return @activity is none }
+  newest = evidence.notes.last_where(note => evidence.is_unfinished(note))
+  if newest?.event is not some(:begin(label)) { return @activity is none }
+  word = label.cut(' ').0
+  if @activity is some(name) { name == word } else { word.is_empty() }
+}
+
 // An activity's first word names it, and the rest is detail, such as which file was being written.
 // A shutdown or a flat battery interrupts whatever is going on, so there the activity is
 // incidental. If notes are damaged, any activity's `end` may be among them.
 pub fn signature_of(how: Ending, evidence: Trace) -> Signature {
+  claim result.ending == how and result.blames_fairly(evidence)
+
   if how is :orderly | :low_battery or evidence.is_damaged { return Signature { ending: how } }
   unfinished = evidence.unfinished()
   newest = unfinished.last() else return Signature { ending: how }

@@ -68,6 +68,7 @@ pub spec fn Ledger.is_fair(
     example.trace == slots
       and example.started_at == launch.at
       and ending.fits(signature.ending, slots, @rebooted, low_battery)
+      and signature.blames_fairly(slots)
   } else {
     example.trace.notes.is_empty()
       and example.started_at is none

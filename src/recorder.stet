@@ -154,6 +154,18 @@ pub fn Recorder.note(edit self, event: Event) {
   claim if not @is_behind() { last disk.overwrite returned _ }
   claim before slots.encode(run, _, _) { run == old @run }
 
+  // The note goes to the slot that the ring chose for it.
+  claim before disk.overwrite(_, at, written) {
+    if not old @is_behind() {
+      last Ring.add(_, _, added) returned slot
+        and added == event
+        and at == note_file.slots_offset + slot * slots.slot_bytes
+        and last slots.encode(_, _, encoded) returned contents
+        and encoded == slot
+        and written == contents
+    }
+  }
+
   slot = @ring.add(machine.time_since_boot() - @began, event)
   file = @file.take() else return @catch_up()
   {

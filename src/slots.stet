@@ -66,7 +66,7 @@ fn trace_of(used: [Slot?], slot_count: SlotCount, run: Size) -> Trace {
 
   claim every slot in used {
     if slot is some(intact) {
-      intact.run != run or result.notes.has(intact.note)
+      intact.run != run or (result.notes.has(intact.note) and result.forgotten >= intact.forgotten)
     } else {
       result.is_damaged
     }

@@ -15,8 +15,29 @@ pub data Reading { battery: Battery, at: Duration }
 
 fn Trace.is_closed(self, begin: Note) -> Bool { @notes.any(note => note.closes == begin.number) }
 
+pub spec fn Trace.is_unfinished(self, begin: Note) -> Bool {
+  begin.event is :begin(_) and every note in @notes { note.closes != begin.number }
+}
+
+spec fn is_begun_by(activity: Activity, note: Note) -> Bool {
+  note.event == :begin(activity.label) and note.at == activity.since
+}
+
 // Returns the activities that began and didn't end, oldest first.
 pub fn Trace.unfinished(self) -> List<Activity> {
+  claim every activity in result {
+    any note in @notes { @is_unfinished(note) and is_begun_by(activity, note) }
+  }
+
+  claim every note in @notes {
+    not @is_unfinished(note) or any activity in result { is_begun_by(activity, note) }
+  }
+
+  claim match @notes.last_where(note => @is_unfinished(note)) {
+    some(newest) => result.last() is some(activity) and is_begun_by(activity, newest)
+    none => result.is_empty()
+  }
+
   @notes.filter_map(note => if note.event is :begin(label) and not @is_closed(note) {
     Activity { label, since: note.at }
   } else {
