@@ -33,7 +33,8 @@
   standing mark. Unfinished activities may hold half the slots. Beyond that the oldest are
   forgotten, and the report says how many.
 - An `end` has to repeat its `begin`'s whole label, and closes the newest activity that has it.
-- A line that makes no sense, or that's cut off before its newline, is kept as unrecognized.
+- A line that makes no sense, or that's cut off before its newline, is kept as unrecognized. So is a
+  mark or a reading whose line has more text after its first 256 bytes.
 - A clean exit is code 0, or SIGTERM or SIGINT, or a shell's 143 or 130. If the program ends that way
   after `run` has passed on SIGTERM or SIGINT, the keeper writes the shutdown mark for it. With no
   mark, even code 0 is `exited`.

@@ -54,12 +54,25 @@ fn parse_known(line: [u8]) -> Event? {
 }
 
 // Returns none for a blank line. One that makes no sense is kept, since it may be a clue.
-pub fn parse(line: [u8]) -> Event? { parse_known(line.trim()) else :unrecognized(try label(line)) }
+pub fn parse(line: [u8]) -> Event? {
+  // No line can pass for something that the keeper saw, and only one is a shutdown mark.
+  claim result is none
+    | some(:begin(_) | :end(_) | :remark(_) | :unrecognized(_) | :battery(_) | :shutdown)
+  claim (result == :shutdown) == (line.trim() == "shutdown".bytes)
+
+  parse_known(line.trim()) else :unrecognized(try label(line))
+}
+
+// A label is cut anyway, but the rest of the line could change what a mark or a reading means.
+fn parse_start(start: [u8]) -> Event? {
+  event = try parse(start)
+  if event is :shutdown | :battery(_) { :unrecognized(try label(start)) } else { event }
+}
 
 const max_line_bytes = 256  // The rest of a longer line couldn't fit in a note anyway.
 
 // Turns a stream of bytes into events, in a fixed amount of memory.
-pub type Parser { line: List<u8> = [] }
+pub type Parser { line: List<u8> = [], is_cut: Bool = false }
 
 pub fn Parser.new() -> Parser { Parser {} }
 
@@ -68,10 +81,14 @@ pub fn Parser.feed(edit self, chunk: [u8]) -> List<Event> {
   var events = List<Event>()
   for byte in chunk {
     if byte == '\n' {
-      if parse(@line) is some(event) { events.push(event) }
+      parsed = if @is_cut { parse_start(@line) } else { parse(@line) }
+      if parsed is some(event) { events.push(event) }
       @line.clear()
+      @is_cut = false
     } else if @line.size < max_line_bytes {
       @line.push(byte)
+    } else if not byte.is_space() {
+      @is_cut = true
     }
   }
 

@@ -30,6 +30,13 @@ test "an endless line takes no more memory, and the next one is read" {
   expect parser.feed("\nshutdown\n") is [:remark(_), :shutdown]
 }
 
+test "a mark or a reading isn't believed if its line was too long to read" {
+  var parser = Parser.new()
+  expect parser.feed("shutdown{" ".repeat(300)}canceled\n") == [:unrecognized("shutdown")]
+  expect parser.feed("{" ".repeat(247)}battery 100\n") == [:unrecognized("battery 1")]
+  expect parser.feed("shutdown{" ".repeat(300)}\n") == [:shutdown]
+}
+
 test "it doesn't matter where the chunks end" (noise: List<u8>, position: u16) {
   input = concat(["begin a\n", noise, "\nend a\n"])
   cut = Int(position) % input.size
