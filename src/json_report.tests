@@ -49,3 +49,50 @@ test "runs with no room for a group are still in the counts" {
   expect exported.contains(`"ending":{"cause":"exited","code":2}`)
   expect exported.contains(`"ungrouped":{"exited":1}`)
 }
+
+fn export_of(how: Ending, evidence: Trace) -> Text {
+  example = Example { run: 1, trace: evidence }
+  uncounted = Uncounted { example, ending: how, later_starts: 0 }
+  render(Snapshot { catalog: Catalog.new(8), uncounted })
+}
+
+test "each ending is exported and worded as itself" {
+  cases: List<(Ending, Text, Text)> = [
+    (:orderly, `{"cause":"orderly"}`, "orderly shutdown"),
+    (:crashed(7), `{"cause":"crashed","signal":"SIGBUS"}`, "crashed with SIGBUS"),
+    (:killed(9), `{"cause":"killed","signal":"SIGKILL"}`, "killed by SIGKILL"),
+    (:exited(3), `{"cause":"exited","code":3}`, "exited with 3"),
+    (:not_started, `{"cause":"not_started"}`, "couldn't be started"),
+    (:low_battery, `{"cause":"low_battery"}`, "battery ran out"),
+    (
+      :unknown(:no_evidence),
+      `{"cause":"unknown","doubt":"no_evidence"}`,
+      "unknown (the notes just stop)",
+    ),
+  ]
+
+  expect cases.map(case => case.0.cause()) == Cause.all
+  for (how, exported, words) in cases {
+    expect export_of(how, Trace {}).contains(`"ending":` + exported)
+      and wording.of_ending(how) == words
+  }
+}
+
+test "each kind of note is exported with its details" {
+  cases: List<(Event, Text)> = [
+    (:end("a"), `"end","text":"a"`),
+    (:remark("a"), `"note","text":"a"`),
+    (:unrecognized("a"), `"unrecognized","text":"a"`),
+    (:shutdown, `"shutdown"`),
+    (:reading_expired, `"reading_expired"`),
+    (:stop_requested(15), `"stop_requested","signal":"SIGTERM"`),
+    (:exited(3), `"exited","code":3`),
+    (:not_started, `"not_started"`),
+    (:input_ended, `"input_ended"`),
+  ]
+
+  for (event, details) in cases {
+    expect export_of(:orderly, Trace { notes: [Note { number: 0, at: 0s, event }] })
+      .contains(`"notes":[{"number":0,"at_ms":0,"kind":` + details + "}]")
+  }
+}

@@ -218,3 +218,76 @@ test "run doesn't start a program whose run couldn't be counted" {
     expect Exec.calls.is_empty()
   })
 }
+
+type Job = gps | sync
+type Line = begin(Job) | end(Job) | low_battery | full_battery | shutdown | chatter
+type Lines = List<Line> where it.size <= 8  // So no activity is crowded out of 16 slots.
+type Stop = end_of_input | kill | power_cut
+type Runs = List<(Lines, Stop)> where it.size <= 6
+
+fn Line.text(self) -> Text {
+  match self {
+    :begin(job) => "begin {job.name} now\n"
+    :end(job) => "end {job.name} now\n"
+    :low_battery => "battery 5\n"
+    :full_battery => "battery 100\n"
+    :shutdown => "shutdown\n"
+    :chatter => "note tick\n".repeat(17)
+  }
+}
+
+// Works out a run's group from all its lines, as README.md describes it.
+fn expected_group(lines: [Line], stop: Stop) -> Text {
+  var jobs = List<Job>(), has_mark = false, is_low = false
+  for line in lines {
+    match line {
+      :begin(job) => {
+        jobs.push(job)
+        has_mark = false
+      }
+      :end(job) => if jobs.find_last_where(each => each == job) is some(at) { _ = jobs.remove(at) }
+      :low_battery => is_low = true
+      :full_battery => is_low = false
+      :shutdown => has_mark = true
+      :chatter => {}
+    }
+  }
+
+  if has_mark { return "orderly shutdown" }
+  if is_low and stop is :power_cut { return "battery ran out" }
+  known = match stop {
+    :end_of_input => "the notes ended with no shutdown mark"
+    :kill => "the keeper died, but the machine stayed up"
+    :power_cut => "the machine had rebooted"
+  }
+
+  if jobs.last() is some(job) { "unknown ({known}) during {job.name}" } else { "unknown ({known})" }
+}
+
+test "the report agrees with a list of every run, and the file keeps its size" (runs: Runs) {
+  with_machine(() => {
+    set_boot("a")
+    expect run_command("init notes --slots 16").exit_code == 0
+    reserved = read_file_bytes("notes")?.size
+    var counts = Map<Text, Int>()
+    for index, (lines, stop) in runs {
+      input = lines.map(line => line.text()).join("")
+      match stop {
+        :end_of_input => record(input)
+        :kill => start_recording(input).signal(:kill)
+        :power_cut => {
+          _ = start_recording(input)
+          power_loss()
+          set_boot("{index}")
+        }
+      }
+
+      counts.increment(expected_group(lines, stop))
+    }
+
+    record("")
+    expect headings().filter(line => line.contains(" x ")).sorted()
+      == counts.map((group, count) => "{count} x {group}").sorted()
+    expect read_file_bytes("notes")?.size == reserved
+  })
+}
