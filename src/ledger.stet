@@ -146,6 +146,8 @@ pub fn Ledger.settle(edit self, slots: Trace, low_battery: Percent, launch: Laun
   for run in @oldest_uncounted()..@started {
     invariant counted.total == run - 1
     invariant if run == @oldest_uncounted() { identical(counted, @catalog) }
+
+    // What's claimed of all the runs is true of those that have been counted so far.
     invariant adds_runs(counted, @catalog, verdict)
     invariant @accounts_for(counted, slots, low_battery)
     invariant counted.groups.size >= @catalog.groups.size and every at, was in @catalog.groups {

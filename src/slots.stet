@@ -31,12 +31,7 @@ pub fn encode_all(run: Size, written: Ring) -> List<u8> {
   claim result.size == written.slot_count * slot_bytes
 
   var area = List<u8>()
-  for slot in 0..written.slot_count {
-    invariant area.size == slot * slot_bytes
-
-    area.append(encode(run, written, slot))
-  }
-
+  for slot in 0..written.slot_count { area.append(encode(run, written, slot)) }
   area
 }
 
