@@ -55,5 +55,6 @@
 - A second keeper on the same file is refused, and isn't a run.
 - A file whose header or both copies of the counts are damaged is refused, and never reset. To start
   afresh, remove it and run `init` again.
+- Going back to the first release keeps the counts, but it takes the last run's notes for damaged.
 - A report shows the oldest uncounted run apart from the counts. Only the next start can tell that
   the machine rebooted, so until then a flat battery shows as unknown, with its last reading.
