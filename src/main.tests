@@ -265,6 +265,7 @@ fn expected_group(lines: [Line], stop: Stop) -> Text {
 }
 
 test "the report agrees with a list of every run, and the file keeps its size" (runs: Runs) {
+  set_time_limit(120s)
   with_machine(() => {
     set_boot("a")
     expect run_command("init notes --slots 16").exit_code == 0
