@@ -112,6 +112,18 @@ test "after SIGTERM the keeper waits for the shutdown mark, but not forever" {
   })
 }
 
+test "a low battery isn't blamed for a run that the keeper gave up waiting for" {
+  with_note_file(() => {
+    keeper = start_recording("battery 3\nbegin gps\n")
+    keeper.signal(:term)
+    expect keeper.wait_for_exit(11s) == 143
+    power_loss()
+    set_boot("b")
+    record("")
+    expect headings()[1] == "1 x unknown (the notes ended with no shutdown mark) during gps"
+  })
+}
+
 test "a note that the disk refused is retried, even if no more come" {
   with_note_file(() => {
     keeper = start_recording("")

@@ -95,3 +95,9 @@ echo Charging > cell/status
 "$PROGRAM" run notes --battery supply true
 expect_verdict "exited with 0"
 expect_text report "battery: 42%, charging"
+
+# Input that can't be read has ended too, and the keeper says so before it goes.
+code=0
+"$PROGRAM" record notes < cell 2> err || code=$?
+[ "$code" = 125 ] || fail "unreadable input gave $code"
+expect_verdict "unknown (the notes ended with no shutdown mark)"
