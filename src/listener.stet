@@ -35,12 +35,20 @@ fn listen(edit run: Session, signals: sockets.SignalQueue, grace: Duration) -> S
 }
 
 // Returns the exit code.
+fn keep_notes(take run: Session, signals: sockets.SignalQueue, grace: Duration) -> u8 {
+  // Notes that just stop are evidence of a power cut, so the keeper never leaves without a word.
+  claim Session.finish called
+  claim before Session.finish(_, last_words) { last_words.last() == :input_ended }
+
+  stopped_by = listen(edit run, signals, grace)
+  is_saved = if stopped_by is none { run.finish([:input_ended]) } else { run.finish([]) }
+  if not is_saved { fail error.other("the last notes weren't saved") }
+  if stopped_by is some(signal) { signal.exit_code() } else { 0 }
+}
+
+// Returns the exit code.
 pub fn record(path: Path, battery: Path?, grace: Duration) -> u8 {
   sockets.receive_signals([:term, :int], signals => {
-    var run = session.start(path, battery)
-    stopped_by = listen(edit run, signals, grace)
-    is_saved = if stopped_by is none { run.finish([:input_ended]) } else { run.finish([]) }
-    if not is_saved { fail error.other("the last notes weren't saved") }
-    if stopped_by is some(signal) { signal.exit_code() } else { 0 }
+    keep_notes(session.start(path, battery), signals, grace)
   })
 }
