@@ -40,7 +40,8 @@
   mark, even code 0 is `exited`.
 - `run` also passes on SIGHUP, SIGQUIT, SIGUSR1 and SIGUSR2. The program is killed if its keeper is.
   A program that's missing gives exit code 127, and one that can't be run gives 126.
-- `record` exits with 0 at the end of its input, or with 143 or 130 if its grace runs out.
+- `record` exits with 0 at the end of its input, or with 143 or 130 if its grace runs out. That
+  counts as the end of its input, and so does a read that fails, so neither is a flat battery.
 - The battery is read every 30 seconds, and noted when it changes or every five minutes. A status
   that the kernel doesn't know isn't taken for discharging. If no reading has come for ten minutes,
   the keeper notes that once, so that an old low reading isn't blamed for a later reset.

@@ -5,14 +5,16 @@ import tasks
 import unix { SignalKind }
 import ./session { Session }
 
+type Stop = closed | grace_ran_out(SignalKind) | unreadable(LogLine)
+
 // A program is often asked to stop at the same time as its keeper, and its shutdown mark comes
-// afterwards. So after a signal this reads on for `grace`. Returns the signal if that runs out.
-fn listen(edit run: Session, signals: sockets.SignalQueue, grace: Duration) -> SignalKind? {
+// afterwards. So after a signal this reads on for `grace`.
+fn listen(edit run: Session, signals: sockets.SignalQueue, grace: Duration) -> Stop {
   var stopping: (SignalKind, MonotonicTime)? = none
   loop {
     var wait = run.check()
     if stopping is some((signal, deadline)) {
-      if Clock.monotonic() >= deadline { return signal }
+      if Clock.monotonic() >= deadline { return :grace_ran_out(signal) }
       wait = min(wait, deadline - Clock.monotonic())
     }
 
@@ -26,10 +28,10 @@ fn listen(edit run: Session, signals: sockets.SignalQueue, grace: Duration) -> S
 
     match input {
       :ok(chunk) => run.feed(chunk)
-      :closed => return none
+      :closed => return :closed
       :timed_out | :canceled => {}
-      :failed(reason) => fail error.other("standard input can't be read: {reason}")
-      :malformed => fail error.other("standard input can't be read")
+      :failed(reason) => return :unreadable("{reason}")
+      :malformed => return :unreadable("the read broke")
     }
   }
 }
@@ -40,10 +42,13 @@ fn keep_notes(take run: Session, signals: sockets.SignalQueue, grace: Duration) 
   claim Session.finish called
   claim before Session.finish(_, last_words) { last_words.last() == :input_ended }
 
-  stopped_by = listen(edit run, signals, grace)
-  is_saved = if stopped_by is none { run.finish([:input_ended]) } else { run.finish([]) }
-  if not is_saved { fail error.other("the last notes weren't saved") }
-  if stopped_by is some(signal) { signal.exit_code() } else { 0 }
+  stop = listen(edit run, signals, grace)
+  if not run.finish([:input_ended]) { fail error.other("the last notes weren't saved") }
+  match stop {
+    :closed => 0
+    :grace_ran_out(signal) => signal.exit_code()
+    :unreadable(reason) => fail error.other("standard input can't be read: {reason}")
+  }
 }
 
 // Returns the exit code.
