@@ -23,15 +23,35 @@ fn keeper_main() -> u8 {
   }
 }
 
-test "a request to stop that comes after the program has quit doesn't make that orderly" {
+// Returns the verdict on a program that exits with 0 after `lifetime`, unless it's stopped first.
+fn verdict(line_count: Size, lifetime: Duration, signaled_at: Duration) -> Ending? {
+  var found: Ending? = none
   scenarios.run(keeper_main, autostart: false, () => {
-    Exec.register("tracker", Script {})
-    write_file("lines", "note tick\n".repeat(500))
+    Exec.register("tracker", Script { steps: [:sleep(lifetime)] })
+    write_file("lines", "note tick\n".repeat(line_count))
     set_disk_fault(:slow(sync_time))
     keeper = start_command("")
-    wait(4s)
+    wait(signaled_at)
     keeper.signal(:term)
-    expect keeper.wait_for_exit(1m) == 0
-    expect snapshot.read("notes").uncounted?.ending == :exited(0)
+    expect keeper.wait_for_exit(1m) is not none
+    found = snapshot.read("notes").uncounted?.ending
   })
+
+  found
+}
+
+test "a request to stop that comes after the program has quit doesn't make that orderly" {
+  expect verdict(500, 0s, signaled_at: 4s) == :exited(0)
+}
+
+// The keeper doesn't look up while it writes the notes of one read, so it can't tell the order of
+// an exit and a signal that both come in that time.
+const longest_read = sync_time * (session.chunk_bytes / "note tick\n".size + 10)
+
+test "an exit is orderly only if the request came first, however far behind the keeper is" {
+  line_count = each(0, 50, 200, 600)
+  earlier = each(200ms, 700ms, 1.5s, 3s)
+  later = earlier + each(10ms, 500ms, 2s)
+  expect verdict(line_count, later, signaled_at: earlier) == :orderly
+  expect verdict(line_count, earlier, signaled_at: later + longest_read) == :exited(0)
 }
