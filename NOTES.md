@@ -37,7 +37,8 @@
   mark or a reading whose line has more text after its first 256 bytes.
 - A clean exit is code 0, or SIGTERM or SIGINT, or a shell's 143 or 130. If the program ends that way
   after `run` has passed on SIGTERM or SIGINT, the keeper writes the shutdown mark for it. With no
-  mark, even code 0 is `exited`.
+  mark, even code 0 is `exited`. A signal that comes once the keeper has seen the program end changes
+  nothing. It looks for that after each 1,024 bytes of lines.
 - `run` also passes on SIGHUP, SIGQUIT, SIGUSR1 and SIGUSR2. The program is killed if its keeper is.
   A program that's missing gives exit code 127, and one that can't be run gives 126.
 - `record` exits with 0 at the end of its input, or with 143 or 130 if its grace runs out. That

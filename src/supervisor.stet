@@ -57,14 +57,24 @@ fn Supervisor.watch(edit self, pipe: net.Conn, signals: sockets.SignalQueue) -> 
     patience = @run.check()
     var chunk = List<u8>()
     child = @child.id()
-    (_, status, received) = tasks.race(
+    (_, raced, received) = tasks.race(
       () => if is_open { is_open = receive(pipe, edit chunk) } else { _ = tasks.sleep(forever) },
       () => exec.wait_for_end(child),
       () => signals.next(patience),
     )
 
+    // A pipe that's never empty may win every race.
+    is_unseen = raced is :timed_out and Exec.has_ended(@child)
+    status = if is_unseen { exec.wait_for_end(child) } else { raced }
+
+    // Ctrl-C goes to both processes, and the program may have been the first to react. So a signal
+    // that's waiting now counts, but not one that comes while an ended program's notes are written.
+    var caught = List<SignalKind>()
+    if received is some(signal) { caught.push(signal) }
+    while signals.next(0s) is some(signal) { caught.push(signal) }
+
     @run.feed(chunk)
-    if received is some(signal) { @forward(signal) }
+    for signal in caught { @forward(signal) }
     match status {
       :exited(code) => return :exited(u8(code))
       :killed(signal) => return :killed(u8(signal))
@@ -84,9 +94,6 @@ fn drain(pipe: net.Conn) -> List<u8> {
 fn Supervisor.supervise(edit self, pipe: net.Conn, signals: sockets.SignalQueue) -> u8 {
   ended = @watch(pipe, signals)
   @run.feed(drain(pipe))
-
-  // Ctrl-C goes to both processes, and the program may have been the first to react.
-  while signals.next(0s) is some(signal) { @forward(signal) }
 
   (last, exit_code) = match ended {
     :exited(code) => (Event.exited(code), code)
