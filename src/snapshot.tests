@@ -1,0 +1,76 @@
+import system { FakeDisk }
+import unix
+import ./note_file { Settings }
+import ./recorder
+
+with Fs, Disk, FileInfo, FileControl = FakeDisk.new(), Process = unix.FakeProcess.new()
+
+fn create() {
+  note_file.create("notes", Settings { slots: 16, examples: 8, low_battery: 5 })
+}
+
+// Shows the file as it was `earlier`, until a keeper's writes all land in the middle of one read.
+// That one gets stripes of the old bytes and the new, as it may on Linux.
+type OvertakenDisk { earlier: List<u8>, reads_left: Int, stripe_bytes: Int }
+
+OvertakenDisk is Disk {
+  fn read_at(edit self, file: system.OpenFile, at: Int, edit into: [u8]) -> Disk.read_at {
+    answer = Disk.read_at(file, at, edit into)
+    for index, edit byte in into {
+      is_old = @reads_left > 0 or (@reads_left == 0 and (at + index) / @stripe_bytes % 2 == 0)
+      if is_old { byte = @earlier[at + index] }
+    }
+
+    @reads_left -= 1
+    answer
+  }
+
+  forward open,
+    open_like,
+    open_to_change,
+    open_above,
+    save_target,
+    draft,
+    draft_in_turn,
+    draft_like,
+    create_to_replace,
+    publish,
+    copy_range,
+    read_at_yielding,
+    write_at,
+    sync,
+    sync_yielding,
+    resize,
+    reserve,
+    truncate_and_reopen,
+    size,
+    stat_file,
+    lock,
+    is_locked,
+    sync_parent,
+    unlink,
+    keep_open,
+    free_space,
+    close,
+    real_path
+}
+
+fn read_overtaken(earlier: [u8], reads_left: Int, stripe_bytes: Int) -> Snapshot {
+  with Disk = OvertakenDisk { earlier, reads_left, stripe_bytes } { read("notes") }
+}
+
+test "a start's save in the middle of a read isn't taken for damaged counts" {
+  create()
+  earlier = io.read("notes")
+  _keeper = recorder.start("notes")
+  expect read_overtaken(earlier, reads_left: 1, stripe_bytes: 8) == read("notes")
+}
+
+test "notes that are written in the middle of a read aren't taken for damaged ones" {
+  create()
+  var keeper = recorder.start("notes")
+  earlier = io.read("notes")
+  for _ in 0..2 { keeper.note(:remark("tick")) }
+  keeper.note(:begin("sync"))
+  expect read_overtaken(earlier, reads_left: 2, stripe_bytes: 128) == read("notes")
+}
