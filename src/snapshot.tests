@@ -74,3 +74,30 @@ test "notes that are written in the middle of a read aren't taken for damaged on
   keeper.note(:begin("sync"))
   expect read_overtaken(earlier, reads_left: 2, stripe_bytes: 128) == read("notes")
 }
+
+fn Snapshot.notes_and_counts(self) -> (Catalog, Example?) { (@catalog, @uncounted?.example) }
+
+test "whichever read a keeper overtakes, the report is of the file before or after" {
+  create()
+  var keeper = recorder.start("notes")
+  for _ in 0..each(1, 20) { keeper.note(:begin("sync")) }
+  earlier = io.read("notes")
+  seen_earlier = read("notes").notes_and_counts()
+
+  for _ in 0..each(0, 3, 20) { keeper.note(:remark("tick")) }
+  if each(false, true) {
+    _ = take keeper
+    _ = recorder.start("notes")
+  }
+
+  seen = read_overtaken(earlier, reads_left: each(0..10), stripe_bytes: each(8, 128, 4096))
+  expect [seen_earlier, read("notes").notes_and_counts()].has(seen.notes_and_counts())
+}
+
+test "damage that's really there is still reported" {
+  create()
+  var keeper = recorder.start("notes")
+  keeper.note(:begin("sync"))
+  io.open_to_write("notes").write_at(note_file.slots_offset + 10, "rot")
+  expect read("notes").uncounted?.example.trace.is_damaged == true
+}
