@@ -80,8 +80,15 @@ fn read_settings(file: io.File) -> Settings {
   bytes.try_decode<Settings>(payload) else fail unusable(file, "it's from another version")
 }
 
+// A keeper's writes may land in the middle of a report's read, and the mixture would look damaged.
+// So this reads until it gets the same bytes twice running.
 fn read_part(file: io.File, offset: Size, size: Size) -> List<u8> {
-  file.read_exact(offset, size) else fail unusable(file, "it has been cut short")
+  var earlier: List<u8>? = none
+  loop {
+    area = file.read_exact(offset, size) else fail unusable(file, "it has been cut short")
+    if earlier == area { return area }
+    earlier = area
+  }
 }
 
 pub fn load(file: io.File) -> Contents {
