@@ -101,3 +101,11 @@ test "damage that's really there is still reported" {
   io.open_to_write("notes").write_at(note_file.slots_offset + 10, "rot")
   expect read("notes").uncounted?.example.trace.is_damaged == true
 }
+
+test "a crashed run isn't still running because another keeper has just taken the file" {
+  create()
+  recorder.start("notes").note(:killed(11))
+  starting = io.open_to_write("notes")
+  expect Disk.lock(starting.handle, 0, 1, :exclusive) is :done
+  expect read("notes").uncounted?.ending == :crashed(11)
+}
