@@ -173,6 +173,24 @@ test "a report that a start overtakes never loses sight of a run" {
   })
 }
 
+test "at every step of a start, a report tells the ended run from the new one" {
+  with_note_file(() => {
+    record("begin sync\n")
+    operation = each(1..=30)
+    (_, seen) = sim.pause_at_file_operation(operation, 1m, () => record(""), _ => headings())
+    if operation == 30 { expect seen is none }
+    if seen is some(found) {
+      ended = "unknown (the notes ended with no shutdown mark)"
+      expect found == ["0 runs counted", "Not counted until the next start: {ended}"]
+        or found == [
+          "1 run counted: 1 unknown",
+          "1 x {ended} during sync",
+          "Not counted until the next start: still running",
+        ]
+    }
+  })
+}
+
 test "init is all or nothing" {
   with_machine(() => check_all_or_nothing("init notes --slots 16", reads: ["report notes"]))
 }
