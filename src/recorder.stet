@@ -22,12 +22,12 @@ pub type Recorder {
   ring: Ring,
 }
 
-// The kernel drops this lock however the keeper ends, and a report can ask about it without ever
-// making a start wait, which it couldn't with an flock.
-fn take_lock(path: Path) -> io.File {
-  file = io.open_to_write(path, create: false)
-  match Disk.lock(file.handle, 0, 1, :exclusive) {
-    :done => file
+// A keeper locks byte 0 to keep others out, and the byte at its run's number to show that the run
+// is going. The kernel drops these locks however the keeper ends, and a report can ask about one
+// without ever making a start wait, which it couldn't with an flock.
+fn lock_byte(file: io.File, offset: Size) {
+  match Disk.lock(file.handle, offset, 1, :exclusive) {
+    :done => {}
     :failed(:busy) => fail error.other("{file.name}: another keeper is using it")
     :failed(reason) => fail file.error(reason)
   }
@@ -119,12 +119,14 @@ pub fn start(path: Path) -> Recorder {
 
   began = machine.time_since_boot()
   launch = Launch { at: Clock.now(), boot: machine.boot_id() }
-  lock = take_lock(path)
+  lock = io.open_to_write(path, create: false)
+  lock_byte(lock, 0)
   contents = note_file.load(lock)
   settings = contents.settings
   var state = take contents.ledger
 
   state.announce(launch.boot)
+  lock_byte(lock, state.started)
   copies = save(contents.copies, lock, state)
 
   state.settle(note_file.read_slots(lock, settings, state), settings.low_battery, launch)

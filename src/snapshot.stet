@@ -13,8 +13,9 @@ pub data Uncounted {
 
 pub data Snapshot { catalog: Catalog, uncounted: Uncounted? }
 
-fn has_keeper(file: io.File) -> Bool {
-  match Disk.is_locked(file.handle, 0, 1) {
+// A run's keeper locks the byte at the run's number.
+fn has_keeper(file: io.File, run: Size) -> Bool {
+  match Disk.is_locked(file.handle, run, 1) {
     :locked => true
     :unlocked => false
     :failed(reason) => fail file.error(reason)
@@ -28,14 +29,14 @@ pub fn read(path: Path) -> Snapshot {
   loop {
     contents = note_file.load(file)
     state = contents.ledger
-    is_running = has_keeper(file)
+    run = state.oldest_uncounted()
+    is_running = has_keeper(file, run)
     slots = note_file.read_slots(file, contents.settings, state)
     if note_file.load(file).ledger != state { continue }  // A start may have wiped the slots.
 
-    run = state.oldest_uncounted()
     if run > state.started { return Snapshot { catalog: state.catalog, uncounted: none } }
     (signature, example) = state.examine(run, slots, contents.settings.low_battery)
-    verdict = if is_running and run == state.started { none } else { signature.ending }
+    verdict = if is_running { none } else { signature.ending }
     uncounted = Uncounted { example, ending: verdict, later_starts: state.started - run }
     return Snapshot { catalog: state.catalog, uncounted }
   }
