@@ -79,6 +79,15 @@ test "each start counts the run before it" {
   })
 }
 
+test "an end closes its own activity, even if the labels only differ past what a note holds" {
+  with_note_file(() => {
+    upload = "upload /var/lib/tracker/workouts/2027-01-08/segment"
+    record("begin {upload}-1.fit\nbegin gps\nbegin {upload}-2.fit\nend {upload}-1.fit\n")
+    record("")
+    expect headings()[1] == "1 x unknown (the notes ended with no shutdown mark) during upload"
+  })
+}
+
 test "a power cut is blamed on the battery only if that was low" {
   with_note_file(() => {
     _ = start_recording("battery 3\nbegin gps\n")
