@@ -44,3 +44,22 @@ test "it doesn't matter where the chunks end" (noise: List<u8>, position: u16) {
   first = pieces.feed(input[..cut])
   expect first + pieces.feed(input[cut..]) == whole.feed(input)
 }
+
+fn label_in(line: [u8]) -> Label? {
+  var parser = Parser.new()
+  if parser.feed(line) is [:begin(text) | :end(text)] { text } else { none }
+}
+
+// The sizes lie around those of a note and of the longest line that's kept.
+test "an end matches a begin just if their whole labels are the same" (first: u8, other: u8) {
+  second = each(first, other)
+  if first.is_space() or second.is_space() { return }
+  size = each(7, 37, 38, 47, 48, 49, 249, 250, 251, 252, 600)
+  start = "upload {each("x", "é", "a b").repeat(size)}".bytes[..size].map(byte => byte)
+  rest = each("", " and the same ending")
+  begun = label_in(concat(["begin ", start, [first], rest, "\n"]))
+  ended = label_in(concat([each("end ", " end   "), start, [second], rest, each("\n", " \r\n")]))
+  expect (begun == ended) == (first == second)
+  expect begun is some(text) and text.starts_with("upload ")
+  expect label_in(concat(["end ", start, [first], rest, " ".repeat(300), "\n"])) == begun
+}
