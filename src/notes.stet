@@ -1,4 +1,5 @@
 // What a run can say about itself, and the lines of text that it says it in.
+import crc
 
 pub const max_label_bytes = 48  // With this, any note fits in a slot.
 
@@ -36,6 +37,19 @@ fn label(text: [u8]) -> Label? {
   Label.of(whole.first_bytes(max_label_bytes).trim())
 }
 
+// Returns the start of a label, and then a checksum of all of it.
+fn abbreviate(start: [u8], checksum: u32) -> Label? {
+  suffix = " #{Int(checksum).hex(8)}"
+  Label.of("{start.utf8_lossy().first_bytes(max_label_bytes - suffix.size).trim()}{suffix}")
+}
+
+// An `end` finds its `begin` by this, so it has to depend on what a note can't hold, too.
+fn activity_label(text: [u8]) -> Label? {
+  whole = text.trim()
+  is_exact = whole.size <= max_label_bytes and whole.utf8() is not none
+  if is_exact { label(whole) } else { abbreviate(whole, crc.crc32c(0, whole)) }
+}
+
 pub fn parse_percent(digits: [u8]) -> Percent? { Percent.of(try digits.parse_digits(10)) }
 
 fn parse_battery(text: [u8]) -> Battery? {
@@ -47,8 +61,8 @@ fn parse_battery(text: [u8]) -> Battery? {
 
 fn parse_known(line: [u8]) -> Event? {
   if line == "shutdown".bytes { return :shutdown }
-  if line.strip_prefix("begin ") is some(rest) { return :begin(try label(rest)) }
-  if line.strip_prefix("end ") is some(rest) { return :end(try label(rest)) }
+  if line.strip_prefix("begin ") is some(rest) { return :begin(try activity_label(rest)) }
+  if line.strip_prefix("end ") is some(rest) { return :end(try activity_label(rest)) }
   if line.strip_prefix("note ") is some(rest) { return :remark(try label(rest)) }
   :battery(try parse_battery(try line.strip_prefix("battery ")))
 }
@@ -63,16 +77,29 @@ pub fn parse(line: [u8]) -> Event? {
   parse_known(line.trim()) else :unrecognized(try label(line))
 }
 
-// A label is cut anyway, but the rest of the line could change what a mark or a reading means.
-fn parse_start(start: [u8]) -> Event? {
-  event = try parse(start)
-  if event is :shutdown | :battery(_) { :unrecognized(try label(start)) } else { event }
+fn after_first_word(line: [u8]) -> [u8] { (line.trim_start().cut(' ').1 else []).trim_start() }
+
+// Reads a line of which only the start was kept, with a checksum of all after its first word. The
+// rest could change what a mark or a reading means.
+fn parse_start(start: [u8], checksum: u32) -> Event? {
+  match try parse(start) {
+    :begin(_) => :begin(try abbreviate(after_first_word(start), checksum))
+    :end(_) => :end(try abbreviate(after_first_word(start), checksum))
+    :shutdown | :battery(_) => :unrecognized(try label(start))
+    event => event
+  }
 }
 
 const max_line_bytes = 256  // The rest of a longer line couldn't fit in a note anyway.
 
 // Turns a stream of bytes into events, in a fixed amount of memory.
-pub type Parser { line: List<u8> = [], is_cut: Bool = false }
+pub type Parser {
+  line: List<u8> = [],
+  // Once `line` is full, this is the checksum of all that has come after its first word.
+  running_sum: u32? = none,
+  // This is the same without trailing spaces, or none if only spaces have been cut off.
+  trimmed_sum: u32? = none,
+}
 
 pub fn Parser.new() -> Parser { Parser {} }
 
@@ -81,14 +108,16 @@ pub fn Parser.feed(edit self, chunk: [u8]) -> List<Event> {
   var events = List<Event>()
   for byte in chunk {
     if byte == '\n' {
-      parsed = if @is_cut { parse_start(@line) } else { parse(@line) }
+      parsed = if @trimmed_sum is some(sum) { parse_start(@line, sum) } else { parse(@line) }
       if parsed is some(event) { events.push(event) }
       @line.clear()
-      @is_cut = false
+      (@running_sum, @trimmed_sum) = (none, none)
     } else if @line.size < max_line_bytes {
       @line.push(byte)
-    } else if not byte.is_space() {
-      @is_cut = true
+    } else {
+      so_far = @running_sum else crc.crc32c(0, after_first_word(@line))
+      @running_sum = crc.crc32c(so_far, [byte])
+      if not byte.is_space() { @trimmed_sum = @running_sum }
     }
   }
 

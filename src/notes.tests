@@ -14,7 +14,9 @@ test "a line that makes no sense is kept as it is" {
 }
 
 test "a long label is cut between characters" {
-  expect parse("begin x{"é".repeat(200)}") is some(:begin(text)) and text == "x{"é".repeat(23)}"
+  expect parse("note x{"é".repeat(200)}") == :remark("x{"é".repeat(23)}")
+  expect parse("begin x{"é".repeat(200)}") == :begin("x{"é".repeat(18)} #a03e1857")
+  expect parse("begin {"x".repeat(48)}") == :begin("x".repeat(48))
 }
 
 test "a line that was cut off isn't believed" {
