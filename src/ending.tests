@@ -61,3 +61,8 @@ test "a damaged slot casts doubt on all but the keeper's own last note" {
 }
 
 test "a run with no notes is unknown" { expect after_reboot([]) == :unknown(:rebooted) }
+
+// The claims about counts use `cause` too, so they wouldn't notice a slip in it.
+test "an ending is counted under the cause of the same name" (how: Ending) {
+  expect "{how}".cut('(').0 == how.cause().name
+}

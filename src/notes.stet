@@ -67,11 +67,14 @@ fn parse_known(line: [u8]) -> Event? {
   :battery(try parse_battery(try line.strip_prefix("battery ")))
 }
 
+spec fn is_from_program(event: Event) -> Bool {
+  event is :begin(_) | :end(_) | :remark(_) | :unrecognized(_) | :battery(_) | :shutdown
+}
+
 // Returns none for a blank line. One that makes no sense is kept, since it may be a clue.
 pub fn parse(line: [u8]) -> Event? {
   // No line can pass for something that the keeper saw, and only one is a shutdown mark.
-  claim result is none
-    | some(:begin(_) | :end(_) | :remark(_) | :unrecognized(_) | :battery(_) | :shutdown)
+  claim if result is some(event) { is_from_program(event) }
   claim (result == :shutdown) == (line.trim() == "shutdown".bytes)
 
   parse_known(line.trim()) else :unrecognized(try label(line))
@@ -105,6 +108,8 @@ pub fn Parser.new() -> Parser { Parser {} }
 
 // Returns the events of the lines that this chunk completes.
 pub fn Parser.feed(edit self, chunk: [u8]) -> List<Event> {
+  claim every event in result { is_from_program(event) }
+
   var events = List<Event>()
   for byte in chunk {
     if byte == '\n' {
@@ -126,4 +131,8 @@ pub fn Parser.feed(edit self, chunk: [u8]) -> List<Event> {
 
 // Returns what's left when the stream ends. A line with no newline may have been cut off, and
 // "battery 1" may have been "battery 100", so it isn't taken at its word.
-pub fn Parser.finish(self) -> Event? { :unrecognized(try label(@line)) }
+pub fn Parser.finish(self) -> Event? {
+  claim result is none | some(:unrecognized(_))
+
+  :unrecognized(try label(@line))
+}
