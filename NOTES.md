@@ -1,13 +1,26 @@
 # Notes
 
 ## Open questions about the spec
+- **Should a block that the disk refuses to read count as damage?** Taken as no, since the error may
+  pass, and the last run's verdict or the only sound copy of the counts would then be thrown away.
+  But if it lasts, even in one slot or one copy, every start fails and the tracker's program never
+  runs, until the file is made afresh. The alternative is to retry, and then rewrite the block.
+- **Should an ending be saved ahead of a backlog of lines?** Taken as no: each line is synced in turn,
+  and the ending last. If the keeper is killed or the device resets before it has caught up, a crash
+  that it saw is unknown, and an activity whose `end` was still in the pipe is blamed. A mark that's
+  still unread when `record`'s grace runs out is lost too. The alternative is to sync lines in
+  batches, where a power cut could damage a whole batch.
+- **Does a request to stop ever lapse?** Taken as no. If the program ignores SIGTERM, works on and
+  exits with 0 days later, that's orderly. The alternative is a time limit, like `record`'s grace.
 - **Is a start that dies while examining the previous run a run too?** Taken as yes, since a boot
   loop is worth knowing about. A start saves its number before it examines anything, and the next
   one counts it as unknown. One that dies before that first write leaves nothing to count.
 - **What is enough evidence of a flat battery?** Taken as all of these: the last reading was low and
   discharging, it was at most ten minutes older than the last note, no slot is damaged, and the
   machine had rebooted by the next start. A reboot alone is unknown, since a watchdog, a kernel panic
-  and a loose contact all look the same.
+  and a loose contact all look the same. A request to stop doesn't count against it, since a low
+  battery may prompt one. So a reboot at 4% that kills the keeper before the program has ended is
+  taken for a flat battery.
 - **Which incidents are similar?** Taken as those with the same ending, whose newest unfinished
   activities begin with the same word. Orderly and flat-battery endings ignore the activity.
 - **May an activity be blamed when notes are damaged?** Taken as no, since its `end` may be the note
