@@ -5,11 +5,11 @@
   pass, and the last run's verdict or the only sound copy of the counts would then be thrown away.
   But if it lasts, even in one slot or one copy, every start fails and the tracker's program never
   runs, until the file is made afresh. The alternative is to retry, and then rewrite the block.
-- **Should an ending be saved ahead of a backlog of lines?** Taken as no: each line is synced in turn,
-  and the ending last. If the keeper is killed or the device resets before it has caught up, a crash
-  that it saw is unknown, and an activity whose `end` was still in the pipe is blamed. A mark that's
-  still unread when `record`'s grace runs out is lost too. The alternative is to sync lines in
-  batches, where a power cut could damage a whole batch.
+- **Should an ending be saved ahead of a backlog of lines?** Taken as no: each line is synced in
+  turn, and the ending last. If the keeper is killed or the device resets before it has caught up, a
+  crash that it saw is unknown, and an activity whose `end` was still in the pipe is blamed. A mark
+  that's still unread when `record`'s grace runs out is lost too. The alternative is to sync lines
+  in batches, where a power cut could damage a whole batch.
 - **Does a request to stop ever lapse?** Taken as no. If the program ignores SIGTERM, works on and
   exits with 0 days later, that's orderly. The alternative is a time limit, like `record`'s grace.
 - **Is a start that dies while examining the previous run a run too?** Taken as yes, since a boot
