@@ -6,6 +6,7 @@ import server/scenarios {
   CommandResult, HostProcess, check_all_or_nothing, power_loss, read_file_bytes, run_command,
   set_disk_fault, start_command, wait, write_file,
 }
+import ./worn_disk { WornDisk }
 
 with scenarios
 
@@ -255,6 +256,49 @@ test "run doesn't start a program whose run couldn't be counted" {
     expect run_command("run notes tracker").exit_code == 125
     set_disk_fault(:ok)
     expect Exec.calls.is_empty()
+  })
+}
+
+// The file "bad" lists the blocks that are bad when a command begins.
+fn main_on_worn_disk() -> u8 {
+  listed = io.read_text("bad") catch e { panic("{e}") }
+  with Disk = WornDisk { bad: listed.words().filter_map(word => word.to_int()) } { main() }
+}
+
+// In a default file, block 0 is the header, 1 has the slots, and the copies begin at 2 and 14.
+fn with_three_failures(bad_blocks: Str, scene: fn()) {
+  scenarios.run(main_on_worn_disk, autostart: false, () => {
+    set_boot("a")
+    Exec.register("quitter", Script { code: 3 })
+    Exec.register("tracker", Script {})
+    write_file("bad", "")
+    expect run_command("init notes").exit_code == 0
+    for _ in 0..3 { expect run_command("run notes quitter").exit_code == 3 }
+    write_file("bad", bad_blocks)
+    scene()
+  })
+}
+
+test "a block that can't be read stops neither a report nor the program" {
+  with_three_failures(each("1", "2", "14", "13", "25", "13 25"), () => {
+    before = read_file_bytes("notes")
+    reported = run_command("report notes")
+    expect reported.exit_code == 0 and reported.stdout.starts_with("2 runs counted: 2 exited\n")
+    expect reported.stderr.count("can't be read") == 1
+    expect read_file_bytes("notes") == before
+
+    ran = run_command("run notes -- tracker")
+    expect ran.exit_code == 0 and Exec.calls.size == 4
+    expect ran.stderr == reported.stderr
+    expect headings()[0].starts_with("3 runs counted")
+  })
+}
+
+test "a file whose header or both counts can't be read is refused, and left as it is" {
+  with_three_failures(each("0", "2 14"), () => {
+    before = read_file_bytes("notes")
+    expect run_command(each("report notes", "record notes", "run notes tracker")).exit_code == 125
+    expect read_file_bytes("notes") == before and Exec.calls.size == 3
   })
 }
 
