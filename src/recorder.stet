@@ -110,6 +110,9 @@ pub fn start(path: Path) -> Recorder {
     last note_file.load returned loaded and result.ring.slot_count == loaded.settings.slots
   }
 
+  // A bad block refuses a write to only part of it.
+  claim before disk.overwrite(_, at, written) { at % 4096 == 0 and written.size % 4096 == 0 }
+
   // A run only begins once it's on record, and its notes carry its own number.
   claim if succeeds {
     last save(_, _, saved) returned _

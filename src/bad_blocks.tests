@@ -1,0 +1,220 @@
+// These tests put bad blocks in each part of a note file, under starts and reports.
+import io
+import system { FakeDisk, FakeLog }
+import unix
+import ./catalog { Signature }
+import ./note_file { Settings }
+import ./notes { Battery, Event }
+import ./recorder
+import ./ring { SlotCount }
+import ./snapshot { Snapshot }
+import ./worn_disk { WornDisk, block_bytes }
+
+with Fs, Disk, FileInfo, FileControl = FakeDisk.new(), Process = unix.FakeProcess.new()
+with Log = FakeLog.new()
+
+// Block 0 is the header. The slots' blocks come next, and then the two copies of the counts.
+type Layout { left: Int, right: Int, end: Int }
+
+fn Layout.is_in_slots(self, block: Int) -> Bool { 1 <= block < @left }
+
+fn set_boot(digit: Str) {
+  Fs.files["/proc/sys/kernel/random/boot_id"] = copy digit.repeat(32).bytes
+}
+
+fn create(slots: SlotCount) -> Layout {
+  set_boot("a")
+  note_file.create("notes", Settings { slots, examples: 8, low_battery: 5 })
+  left = 1 + (slots * 128).ceil_div(block_bytes)
+  end = io.read("notes").size / block_bytes
+  Layout { left, right: (left + end) / 2, end }
+}
+
+fn record_on(edit worn: WornDisk, events: [Event]) {
+  with Disk = edit worn {
+    var keeper = recorder.start("notes")
+    for event in events { keeper.note(event) }
+    expect not keeper.is_behind()
+  }
+}
+
+fn report_on(edit worn: WornDisk) -> Snapshot {
+  with Disk = edit worn { snapshot.read("notes") }
+}
+
+fn record(events: [Event]) {
+  var sound = WornDisk {}
+  record_on(edit sound, events)
+}
+
+fn report() -> Snapshot { snapshot.read("notes") }
+
+fn groups() -> List<(Signature, Int)> {
+  report().catalog.groups.map(group => (group.signature, Int(group.count)))
+}
+
+const crash: List<Event> = [:begin("sync"), :killed(11)]
+const crash_in_sync = Signature { ending: :crashed(11), activity: "sync" }
+
+fn create_with_three_crashes(slots: SlotCount) -> Layout {
+  layout = create(slots)
+  for _ in 0..3 { record(crash) }
+  layout
+}
+
+fn expect_two_sound_copies(layout: Layout) {
+  whole = io.read("notes")
+  expected = report()
+  for block in [layout.left, layout.right] {
+    io.open_to_write("notes").write_at(block * block_bytes, "rot")
+    expect report() == expected
+    io.open_to_write("notes").write_at(0, whole)
+  }
+}
+
+test "a start gets past a bad block wherever it is, and mends it" {
+  layout = create_with_three_crashes(each(16, 32, 33, 100))
+  block = each(1..layout.end)
+  var worn = WornDisk { bad: [block] }
+  (before, sound) = (io.read("notes"), report())
+
+  seen = report_on(edit worn)
+  expect io.read("notes") == before and Log.lines.size == 1
+  expect if layout.is_in_slots(block) { seen.catalog == sound.catalog } else { seen == sound }
+
+  record_on(edit worn, [:shutdown])
+  expect worn.bad.is_empty() and Log.lines.size == 2
+  expect groups()
+    == if block == 1 {
+      [(crash_in_sync, 2), (Signature { ending: :unknown(:damaged_notes) }, 1)]
+    } else if layout.is_in_slots(block) {
+      [(crash_in_sync, 2), (Signature { ending: :crashed(11) }, 1)]
+    } else {
+      [(crash_in_sync, 3)]
+    }
+
+  expect report().uncounted?.ending == :orderly
+  expect_two_sound_copies(layout)
+}
+
+test "a start gets past bad slots, however many slots there are" {
+  layout = create(each(16..=256))
+  var worn = WornDisk { bad: List.filled_by(layout.left - 1, index => 1 + index) }
+  record_on(edit worn, [:shutdown])
+  expect worn.bad.is_empty() and report().uncounted?.ending == :orderly
+}
+
+test "a read is tried three times, and an error that passes by then changes nothing" {
+  layout = create_with_three_crashes(16)
+  (block, other) = (each(0..layout.end), each(1, layout.left, layout.right))
+  glitches = List.filled(each(1, 2), block) + if other == block { [] } else { [other, other] }
+
+  var worn = WornDisk { glitches }
+  expect report_on(edit worn) == report() and worn.glitches.is_empty()
+  worn.glitches = glitches
+  record_on(edit worn, [])
+  expect groups() == [(crash_in_sync, 3)] and worn.glitches.is_empty() and Log.lines.is_empty()
+
+  worn = WornDisk { bad: [block] }
+  record_on(edit worn, []) catch _ { expect block == 0 }
+  expect worn.failed_reads == 3
+}
+
+// The counts of these runs take up more than one block, and the next start's take up another.
+fn create_with_long_counts() -> Layout {
+  layout = create(64)
+  chatter = List.filled(62, Event.remark("x".repeat(notes.max_label_bytes)))
+  for _ in 0..2 { record(chatter + crash) }
+  layout
+}
+
+test "bad blocks in both copies only matter if both have counts in them" {
+  layout = create_with_long_counts()
+  (on_left, on_right) = (each(0, 1, 2, 9), each(0, 1, 2, 9))
+  var worn = WornDisk { bad: [layout.left + on_left, layout.right + on_right] }
+  before = io.read("notes")
+  if on_left <= 1 and on_right <= 1 {
+    expect report_on(edit worn) fails _
+    expect record_on(edit worn, []) fails _
+    expect io.read("notes") == before
+    return
+  }
+
+  expect report_on(edit worn) == report()
+  record_on(edit worn, [])
+  expect worn.bad.is_empty() and groups() == [(crash_in_sync, 2)]
+  expect_two_sound_copies(layout)
+}
+
+test "if the disk refuses a whole block too, the start fails, and the counts are kept" {
+  layout = create_with_three_crashes(16)
+  block = each(1..layout.end)
+  var worn = WornDisk { dead: [block] }
+  for _ in 0..2 {
+    expect record_on(edit worn, []) fails io.Error { reason: :other, .. }
+  }
+
+  expect report_on(edit worn).catalog.count_of(:crashed) == 2
+
+  worn = WornDisk { bad: [block] }
+  record_on(edit worn, [])
+  expect groups()[0] == (crash_in_sync, if layout.is_in_slots(block) { 2 } else { 3 })
+}
+
+test "a run with notes that can't be read is never orderly or flat, and has no activity" (
+  events: List<Event>,
+) {
+  _ = create(64)
+  low = Event.battery(Battery { percent: 1, power: :discharging })
+  ticks = List.filled(each(0, 32), Event.remark("tick"))
+  record(ticks + events + [Event.begin("sync"), each(Event.shutdown, low, :killed(11))])
+  set_boot("b")
+
+  var worn = WornDisk { bad: [each(1, 2)] }
+  seen = report_on(edit worn).uncounted else panic("there's a run")
+  expect seen.example.trace.is_damaged and seen.ending is not some(:orderly | :low_battery)
+
+  record_on(edit worn, [])
+  group = report().catalog.groups[0]
+  expect group.first.trace == seen.example.trace
+  expect group.signature.ending is not :orderly | :low_battery and group.signature.activity is none
+}
+
+// A start makes ten changes to the disk, and the last of these counts lets it finish.
+type Changes = Int where 0 <= it <= 10
+type PowerCuts = List<(Changes, u8)> where it.size <= 3
+
+// A start may be cut off between two of its five writes, and then a block goes bad. It stays bad
+// until it's written, while the power is cut at any point in the next starts.
+type Round { writes_before: Int where 0 <= it <= 4, block: u8, cuts: PowerCuts }
+type Rounds = List<Round> where it.size <= 4
+
+fn start_until_power_cut(edit worn: WornDisk, after: Changes, seed: u8) {
+  Disk.power_loss_after = after
+  record_on(edit worn, []) catch _ {}
+  Disk.restart(seed)
+}
+
+test "no bad block loses a counted run, or gets one counted twice" (rounds: Rounds) {
+  layout = create(16)
+  Disk.garbles_torn_writes = true
+  var crashes = 0, starts = 0
+  for round in rounds {
+    var worn = WornDisk {}
+    record(crash)
+    start_until_power_cut(edit worn, 2 * round.writes_before, 0)
+    counted = report().catalog.total
+
+    block = [1, layout.left, layout.right, layout.end - 1][round.block % 4]
+    worn.bad = [block]
+    for (after, seed) in round.cuts { start_until_power_cut(edit worn, after, seed) }
+    record_on(edit worn, [:shutdown])
+
+    // The crash is lost with its notes, unless a start had counted it before they went bad.
+    if block != 1 or round.writes_before >= 3 { crashes += 1 }
+    starts += 3 + round.cuts.size
+    catalog = report().catalog
+    expect catalog.count_of(:crashed) == crashes and counted <= catalog.total < starts
+    expect worn.bad.is_empty() and report().uncounted?.example.run == catalog.total + 1
+  }
+}
