@@ -1,10 +1,6 @@
 # Notes
 
 ## Open questions about the spec
-- **Should a block that the disk refuses to read count as damage?** Taken as no, since the error may
-  pass, and the last run's verdict or the only sound copy of the counts would then be thrown away.
-  But if it lasts, even in one slot or one copy, every start fails and the tracker's program never
-  runs, until the file is made afresh. The alternative is to retry, and then rewrite the block.
 - **Should an ending be saved ahead of a backlog of lines?** Taken as no: each line is synced in
   turn, and the ending last. If the keeper is killed or the device resets before it has caught up, a
   crash that it saw is unknown, and an activity whose `end` was still in the pipe is blamed. A mark
@@ -38,6 +34,9 @@
 4. An activity that finished is never blamed, and one that didn't isn't pushed out by chatter.
 5. A kill or a power cut at any moment loses nothing that was already counted.
 6. The file never grows, so a full disk doesn't stop the notes.
+7. An unreadable block never loses a run that was already counted, and never gets one counted twice.
+8. A run with notes that couldn't be read is never called orderly or a flat battery, and no activity
+   is blamed for it.
 
 ## Other rules
 - Each note is synced before the next is written. A program that writes faster than the disk waits
@@ -65,11 +64,17 @@
   If they're never saved, the run is judged by those that were, and `record` exits with 125.
 - Slots that missed a write which a later note got past, or that were half rewritten when the power
   was cut, count as damaged.
+- A read that fails is tried three times in all, with no pause. A 4 KiB block that still can't be
+  read counts as damaged bytes, and the command warns on standard error and goes on. In the slots,
+  the run is damaged, and is judged by the notes that can be read. In one copy of the counts, the
+  other is used. In the unused ends of the copies, nothing is lost.
+- Such a block is assumed to refuse a write to only part of it, and to read again once it's written
+  whole. A start writes it whole, even in an unused end, and fails if the disk refuses that too.
 - The space is reserved by writing it. A file system that never overwrites in place, such as Btrfs or
   UBIFS, still needs a little free room.
 - A second keeper on the same file is refused, and isn't a run.
-- A file whose header or both copies of the counts are damaged is refused, and never reset. To start
-  afresh, remove it and run `init` again.
+- A file whose header or both copies of the counts are damaged or can't be read is refused, and left
+  as it is. To start afresh, remove it and run `init` again.
 - Going back to the first release keeps the counts, but it takes the last run's notes for damaged.
 - A report shows the oldest uncounted run apart from the counts. Only the next start can tell that
   the machine rebooted, so until then a flat battery shows as unknown, with its last reading.

@@ -104,6 +104,16 @@ test "a start gets past bad slots, however many slots there are" {
   expect worn.bad.is_empty() and report().uncounted?.ending == :orderly
 }
 
+test "a block that goes bad during a run is mended when the notes are retried" {
+  _ = create(each(16, 33))
+  var keeper = recorder.start("notes"), worn = WornDisk { bad: [1] }
+  with Disk = edit worn {
+    for event in crash { keeper.note(event) }
+  }
+
+  expect worn.bad.is_empty() and report().uncounted?.example.trace.notes.size == 2
+}
+
 test "a read is tried three times, and an error that passes by then changes nothing" {
   layout = create_with_three_crashes(16)
   (block, other) = (each(0..layout.end), each(1, layout.left, layout.right))
@@ -120,11 +130,17 @@ test "a read is tried three times, and an error that passes by then changes noth
   expect worn.failed_reads == 3
 }
 
-// The counts of these runs take up more than one block, and the next start's take up another.
+// A copy's length is in its second four bytes.
+fn used_blocks(layout: Layout) -> Int? {
+  Int(try io.read("notes").le32(layout.left * block_bytes + 4)).ceil_div(block_bytes)
+}
+
+// The counts take up two blocks, and the next start's take up a third.
 fn create_with_long_counts() -> Layout {
-  layout = create(64)
-  chatter = List.filled(62, Event.remark("x".repeat(notes.max_label_bytes)))
+  layout = create(100)
+  chatter = List.filled(98, Event.remark("x".repeat(notes.max_label_bytes)))
   for _ in 0..2 { record(chatter + crash) }
+  expect used_blocks(layout) == 2
   layout
 }
 
@@ -142,7 +158,7 @@ test "bad blocks in both copies only matter if both have counts in them" {
 
   expect report_on(edit worn) == report()
   record_on(edit worn, [])
-  expect worn.bad.is_empty() and groups() == [(crash_in_sync, 2)]
+  expect worn.bad.is_empty() and groups() == [(crash_in_sync, 2)] and used_blocks(layout) == 3
   expect_two_sound_copies(layout)
 }
 

@@ -153,7 +153,15 @@ test "whatever fails in a start, the run before it is counted once" {
     result = simulate(() => run_command("record notes", input: "begin gps\nend gps\nshutdown\n"))
     record("")
     found = headings()
-    expect found.has("1 x unknown (the notes ended with no shutdown mark) during sync")
+
+    // If the slots fail three reads the run is damaged, unless that start dies before it saves.
+    is_sound = found.has("1 x unknown (the notes ended with no shutdown mark) during sync")
+    if result.stderr.contains("its notes can't be read") {
+      expect if is_sound { result.exit_code != 0 } else { found[1].ends_with("notes are damaged)") }
+    } else {
+      expect is_sound
+    }
+
     expect found[0].starts_with("1 run counted") or found[0].starts_with("2 runs counted")
     if result.exit_code == 0 { expect found[0] == "2 runs counted: 1 orderly, 1 unknown" }
   })
@@ -175,10 +183,10 @@ test "of keepers that start at once, each is counted or refused" {
 test "a report that a start overtakes never loses sight of a run" {
   with_note_file(() => {
     record("begin sync\n")
-    operation = each(1..=20)
+    operation = each(1..=60)
     (seen, overtaken) =
       sim.pause_at_file_operation(operation, 1m, () => report_text(), _ => record("shutdown\n"))
-    if operation == 20 { expect overtaken is none }
+    if operation == 60 { expect overtaken is none }
     expect seen.contains("unfinished: sync")
   })
 }
@@ -186,9 +194,9 @@ test "a report that a start overtakes never loses sight of a run" {
 test "at every step of a start, a report tells the ended run from the new one" {
   with_note_file(() => {
     record("begin sync\n")
-    operation = each(1..=30)
+    operation = each(1..=50)
     (_, seen) = sim.pause_at_file_operation(operation, 1m, () => record(""), _ => headings())
-    if operation == 30 { expect seen is none }
+    if operation == 50 { expect seen is none }
     if seen is some(found) {
       ended = "unknown (the notes ended with no shutdown mark)"
       expect found == ["0 runs counted", "Not counted until the next start: {ended}"]

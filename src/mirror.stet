@@ -7,7 +7,7 @@
 // Linux goes on serving bytes that never reached the disk. So a save always begins with that one,
 // and the other is only touched once this process has seen a sync succeed.
 import io
-import ./disk
+import ./disk { block_bytes }
 import ./frame
 
 part proofs/mirror
@@ -21,6 +21,7 @@ pub type Mirror {
   pub readonly copy_bytes: Size,
   stamp: u64,
   suspect: Side,
+  has_bad_block: Bool,  // If so, the next save writes the copies to their ends, to mend it.
 }
 
 type Side = left | right
@@ -58,7 +59,7 @@ spec fn Mirror.offset_of(self, side: Side) -> Int {
 }
 
 // Reads the copies that were found at `offset`. Returns none if neither is intact.
-pub fn load(copies: [u8], offset: Size) -> (Mirror, List<u8>)? {
+pub fn load(copies: [u8], offset: Size, has_bad_block: Bool = false) -> (Mirror, List<u8>)? {
   spec on_left = decode(copies[..copies.size / 2])
   spec on_right = decode(copies[copies.size / 2..])
 
@@ -85,26 +86,33 @@ pub fn load(copies: [u8], offset: Size) -> (Mirror, List<u8>)? {
     (none, none) => return none
   }
 
-  (Mirror { offset, copy_bytes, stamp: newest.stamp, suspect }, copy newest.value)
+  (Mirror { offset, copy_bytes, stamp: newest.stamp, suspect, has_bad_block }, copy newest.value)
 }
 
 // If this fails, the file has the old value or the new one.
 pub fn Mirror.save(edit self, file: io.File, value: [u8]) {
-  require value.size + overhead <= @copy_bytes
+  require value.size + overhead <= @copy_bytes, @copy_bytes % block_bytes == 0
 
   claim @offset == old @offset and @copy_bytes == old @copy_bytes
-  claim before disk.overwrite(_, _, contents) { contents.size <= old @copy_bytes }
+  claim before disk.overwrite(_, _, contents) {
+    contents.size <= old @copy_bytes and contents.size % block_bytes == 0
+  }
+
+  claim before disk.overwrite(_, _, contents) {
+    if old @has_bad_block { contents.size == old @copy_bytes }
+  }
 
   // The suspect copy is written first, and the other only once that has been synced.
   claim before disk.overwrite(target, at, contents) {
     identical(target, file)
       and if disk.overwrite never called {
-        at == (old self).offset_of(old @suspect) and contents == encode(old @stamp + 1, value)
+        at == (old self).offset_of(old @suspect)
+          and encode(old @stamp + 1, value).is_prefix_of(contents)
       } else {
         disk.overwrite.calls.size == 1
           and last disk.overwrite returned _
           and at == (old self).offset_of((old @suspect).other())
-          and contents == encode(old @stamp + 2, value)
+          and encode(old @stamp + 2, value).is_prefix_of(contents)
       }
   }
 
@@ -119,9 +127,12 @@ pub fn Mirror.save(edit self, file: io.File, value: [u8]) {
   @write_suspect(file, value)
   @suspect = @suspect.other()
   @write_suspect(file, value)
+  @has_bad_block = false
 }
 
 fn Mirror.write_suspect(edit self, file: io.File, value: [u8]) {
   @stamp += 1
-  disk.overwrite(file, @offset + Int(@suspect) * @copy_bytes, encode(@stamp, value))
+  encoded = encode(@stamp, value)
+  size = if @has_bad_block { @copy_bytes } else { encoded.size.round_up(block_bytes) }
+  disk.overwrite(file, @offset + Int(@suspect) * @copy_bytes, frame.padded(encoded, size))
 }

@@ -6,6 +6,7 @@ import bytes { Bytes }
 import error
 import io
 import ./catalog { Capacity }
+import ./disk { Area, block_bytes }
 import ./frame
 import ./ledger { Ledger }
 import ./mirror { Mirror }
@@ -15,7 +16,6 @@ import ./slots
 import ./trace { Trace }
 
 const magic = "lastwords 1\n"
-const block_bytes = 4096
 pub const slots_offset = block_bytes
 
 // These bound the ledger's encoding. A test fills the largest one that the types allow.
@@ -26,8 +26,12 @@ const max_ledger_overhead = 256
 pub data Settings { slots: SlotCount, examples: Capacity, low_battery: Percent }
 Settings is Bytes { is_saved = true }
 
-fn Settings.slots_bytes(self) -> Size { @slots * slots.slot_bytes }
-fn Settings.ledger_offset(self) -> Size { slots_offset + @slots_bytes().round_up(block_bytes) }
+// The slots' space is a whole number of blocks.
+pub fn slots_bytes(slot_count: SlotCount) -> Size {
+  (slot_count * slots.slot_bytes).round_up(block_bytes)
+}
+
+fn Settings.ledger_offset(self) -> Size { slots_offset + slots_bytes(@slots) }
 
 fn Settings.ledger_copy_bytes(self) -> Size {
   example_bytes = @slots * max_note_bytes + max_example_overhead
@@ -36,9 +40,10 @@ fn Settings.ledger_copy_bytes(self) -> Size {
 
 pub fn Settings.file_bytes(self) -> Size { @ledger_offset() + 2 * @ledger_copy_bytes() }
 
-// Whether a write stays inside this many slots.
+// Whether a write stays inside the blocks of this many slots.
 pub spec fn is_in_slots(slot_count: Int, at: Int, size: Int) -> Bool {
-  slots_offset <= at and at + size <= slots_offset + slot_count * slots.slot_bytes
+  slots_offset <= at
+    and at + size <= slots_offset + (slot_count * slots.slot_bytes).round_up(block_bytes)
 }
 
 // Whether a write begins at one of the ledger's copies, and stays inside it.
@@ -74,24 +79,25 @@ pub data Contents { settings: Settings, ledger: Ledger, copies: Mirror }
 fn unusable(file: io.File, reason: Literal) -> error.Error { error.other("{file.name}: {reason}") }
 
 fn read_settings(file: io.File) -> Settings {
-  header = file.read_exact(0, block_bytes) else []
+  header = disk.read_block(file, 0) else []
   sealed = header.strip_prefix(magic) else fail unusable(file, "it isn't a note file")
   payload = frame.open(sealed) else fail unusable(file, "its header is damaged")
   bytes.try_decode<Settings>(payload) else fail unusable(file, "it's from another version")
 }
 
-// A keeper's writes may land in the middle of a report's read, and the mixture would look damaged.
-// So this reads until it gets the same bytes twice running.
-fn read_part(file: io.File, offset: Size, size: Size) -> List<u8> {
-  var earlier: List<u8>? = none
-  loop {
-    area = file.read_exact(offset, size) else fail unusable(file, "it has been cut short")
-    if earlier == area { return area }
-    earlier = area
-  }
+fn read_part(file: io.File, offset: Size, size: Size) -> Area {
+  disk.read_area(file, offset, size) else fail unusable(file, "it has been cut short")
 }
 
-pub fn load(file: io.File) -> Contents {
+fn warn_of_bad_blocks(file: io.File, area: Area, part_name: Literal) {
+  if area.bad.is_empty() { return }
+  Log.line(
+    "lastwords: {file.name}: {area.bad.size} of the blocks for its {part_name} can't be read"
+  )
+}
+
+// Warns of any bad blocks, unless it `is_quiet`.
+pub fn load(file: io.File, is_quiet: Bool = false) -> Contents {
   claim never uses files except [files.read]
 
   // A file is only used if it has all its space.
@@ -112,22 +118,37 @@ pub fn load(file: io.File) -> Contents {
   }
 
   settings = read_settings(file)
+  if file.size() < settings.file_bytes() { fail unusable(file, "it has been cut short") }
   offset = settings.ledger_offset()
   area = read_part(file, offset, 2 * settings.ledger_copy_bytes())
-  (copies, saved) = mirror.load(area, offset) else fail unusable(file, "its counts are damaged")
+  if not is_quiet { warn_of_bad_blocks(file, area, "counts") }
+
+  // A copy that needs a bad block fails its checksum.
+  (copies, saved) = mirror.load(area.bytes, offset, has_bad_block: not area.bad.is_empty())
+    else fail unusable(file, "its counts are damaged")
   state = bytes.try_decode<Ledger>(saved) else fail unusable(file, "it's from another version")
   Contents { settings, ledger: state, copies }
 }
 
+spec fn is_read_from(found: Trace, area: Area, slot_count: SlotCount, run: Size) -> Bool {
+  readable = slots.read_trace(area.bytes[..slot_count * slots.slot_bytes], slot_count, run)
+  found == if area.bad.is_empty() { readable } else { Trace { ..readable, is_damaged: true } }
+}
+
 // Returns what the slots have of the ledger's oldest uncounted run.
 pub fn read_slots(file: io.File, settings: Settings, state: Ledger) -> Trace {
+  // Notes that couldn't be read are never passed off as all that the run wrote.
+  claim if succeeds and disk.read_block failed _ { result.is_damaged }
   claim if succeeds {
-    last io.File.read_exact(_, offset, size) returned some(area)
+    last disk.read_area(_, offset, _) returned some(area)
       and offset == slots_offset
-      and size == settings.slots * slots.slot_bytes
-      and result == slots.read_trace(area, settings.slots, state.catalog.total + 1)
+      and is_read_from(result, area, settings.slots, state.catalog.total + 1)
   }
 
-  area = read_part(file, slots_offset, settings.slots_bytes())
-  slots.read_trace(area, settings.slots, state.oldest_uncounted())
+  area = read_part(file, slots_offset, slots_bytes(settings.slots))
+  warn_of_bad_blocks(file, area, "notes")
+  in_use = area.bytes[..settings.slots * slots.slot_bytes]
+  var found = slots.read_trace(in_use, settings.slots, state.oldest_uncounted())
+  if not area.bad.is_empty() { found.is_damaged = true }
+  found
 }

@@ -3,6 +3,7 @@ import bytes
 import error
 import io
 import ./disk
+import ./frame
 import ./ledger { Launch, Ledger }
 import ./machine
 import ./mirror { Mirror }
@@ -43,8 +44,10 @@ fn save(take copies: Mirror, file: io.File, state: Ledger) -> Mirror {
   copies
 }
 
+// Writes whole blocks, which mends any that are bad.
 fn write_all_slots(file: io.File, run: Size, written: Ring) {
-  disk.overwrite(file, note_file.slots_offset, slots.encode_all(run, written))
+  blocks = frame.padded(slots.encode_all(run, written), note_file.slots_bytes(written.slot_count))
+  disk.overwrite(file, note_file.slots_offset, blocks)
 }
 
 // Counts the runs that have ended, and then reuses the slots.

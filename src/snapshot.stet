@@ -32,7 +32,9 @@ pub fn read(path: Path) -> Snapshot {
     run = state.oldest_uncounted()
     is_running = has_keeper(file, run)
     slots = note_file.read_slots(file, contents.settings, state)
-    if note_file.load(file).ledger != state { continue }  // A start may have wiped the slots.
+
+    // A start may have wiped the slots.
+    if note_file.load(file, is_quiet: true).ledger != state { continue }
 
     if run > state.started { return Snapshot { catalog: state.catalog, uncounted: none } }
     (signature, example) = state.examine(run, slots, contents.settings.low_battery)

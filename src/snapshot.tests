@@ -10,18 +10,20 @@ fn create() {
 }
 
 // Shows the file as it was `earlier`, until a keeper's writes all land in the middle of one read.
-// That one gets stripes of the old bytes and the new, as it may on Linux.
-type OvertakenDisk { earlier: List<u8>, reads_left: Int, stripe_bytes: Int }
+// That one gets stripes of the old bytes and the new, as it may on Linux. Calls that each go
+// on from where the last one ended count as one read.
+type OvertakenDisk { earlier: List<u8>, reads_left: Int, stripe_bytes: Int, position: Int = 0 }
 
 OvertakenDisk is Disk {
   fn read_at(edit self, file: system.OpenFile, at: Int, edit into: [u8]) -> Disk.read_at {
+    if at != @position { @reads_left -= 1 }
+    @position = at + into.size
     answer = Disk.read_at(file, at, edit into)
     for index, edit byte in into {
       is_old = @reads_left > 0 or (@reads_left == 0 and (at + index) / @stripe_bytes % 2 == 0)
       if is_old { byte = @earlier[at + index] }
     }
 
-    @reads_left -= 1
     answer
   }
 
