@@ -257,6 +257,18 @@ test "run passes on the program's exit code, and a request to stop" {
   })
 }
 
+test "a request to stop that was ignored doesn't make a much later exit orderly" {
+  with_note_file(() => {
+    Exec.register("stubborn", Script { steps: [:sleep(121s)], ignores_signals: true })
+    keeper = start_command("run notes stubborn")
+    wait(1s)
+    keeper.signal(:term)
+    expect keeper.wait_for_exit(3m) == 0
+    expect headings().last() == "Not counted until the next start: exited with 0"
+    expect report_text().contains("asked to stop by SIGTERM")
+  })
+}
+
 test "run doesn't start a program whose run couldn't be counted" {
   with_note_file(() => {
     Exec.register("tracker", Script {})
