@@ -269,6 +269,42 @@ test "a request to stop that was ignored doesn't make a much later exit orderly"
   })
 }
 
+// Requests come on whole seconds and the exit half a second after one, so there are no ties.
+type Seconds = Int where 1 <= it <= 200
+type Requests = List<(Seconds, Request)> where it.size <= 4
+type Request = term | int | hup
+
+test "an exit is orderly just if it's clean, and the latest request to stop still stands" (
+  requests: Requests,
+  last_gap: Seconds,
+  is_clean: Bool,
+) {
+  with_note_file(() => {
+    lifetime = 1s * (requests.sum(((gap, _)) => gap) + last_gap) - 500ms
+    code = if is_clean { 0 } else { 1 }
+    Exec.register("stubborn", Script { code, steps: [:sleep(lifetime)], ignores_signals: true })
+    keeper = start_command("run notes stubborn")
+    var now = 0s, asked_at: Duration? = none
+    for (gap, request) in requests {
+      wait(1s * gap)
+      now += 1s * gap
+      keeper.signal(match request {
+        :term => :term
+        :int => :int
+        :hup => :hup
+      })
+
+      if request is not :hup { asked_at = now }
+    }
+
+    expect keeper.wait_for_exit(4m) == code
+    is_orderly = is_clean and asked_at is some(at) and lifetime - at <= 90s
+    verdict = if is_orderly { "orderly shutdown" } else { "exited with {code}" }
+    expect headings().last() == "Not counted until the next start: {verdict}"
+    expect report_text().count("asked to stop") == requests.count(((_, it)) => it is not :hup)
+  })
+}
+
 test "run doesn't start a program whose run couldn't be counted" {
   with_note_file(() => {
     Exec.register("tracker", Script {})
