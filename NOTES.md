@@ -6,8 +6,6 @@
   crash that it saw is unknown, and an activity whose `end` was still in the pipe is blamed. A mark
   that's still unread when `record`'s grace runs out is lost too. The alternative is to sync lines
   in batches, where a power cut could damage a whole batch.
-- **Does a request to stop ever lapse?** Taken as no. If the program ignores SIGTERM, works on and
-  exits with 0 days later, that's orderly. The alternative is a time limit, like `record`'s grace.
 - **Is a start that dies while examining the previous run a run too?** Taken as yes, since a boot
   loop is worth knowing about. A start saves its number before it examines anything, and the next
   one counts it as unknown. One that dies before that first write leaves nothing to count.
@@ -37,6 +35,7 @@
 7. An unreadable block never loses a run that was already counted, and never gets one counted twice.
 8. A run with notes that couldn't be read is never called orderly or a flat battery, and no activity
    is blamed for it.
+9. A request to stop that has lapsed never makes an ending orderly.
 
 ## Other rules
 - Each note is synced before the next is written. A program that writes faster than the disk waits
@@ -48,9 +47,13 @@
 - A line that makes no sense, or that's cut off before its newline, is kept as unrecognized. So is a
   mark or a reading whose line has more text after its first 256 bytes.
 - A clean exit is code 0, or SIGTERM or SIGINT, or a shell's 143 or 130. If the program ends that way
-  after `run` has passed on SIGTERM or SIGINT, the keeper writes the shutdown mark for it. With no
-  mark, even code 0 is `exited`. A signal that comes once the keeper has seen the program end changes
-  nothing. It looks for that after each 1,024 bytes of lines.
+  within `run`'s grace of the latest SIGTERM or SIGINT that it passed on, the keeper writes the
+  shutdown mark for it. A later exit is judged as if nobody had asked, and with no mark, even code 0
+  is `exited`. Requests are always noted, and a program's own mark never lapses.
+- `run`'s grace begins when the signal is passed on, and goes on while the device sleeps. The keeper
+  does nothing to the program when it runs out.
+- The keeper looks for signals after each 1,024 bytes of lines. A request that it finds at the same
+  look as the program's end counts as in time, since Ctrl-C reaches both. A later one changes nothing.
 - `run` also passes on SIGHUP, SIGQUIT, SIGUSR1 and SIGUSR2. The program is killed if its keeper is.
   A program that's missing gives exit code 127, and one that can't be run gives 126.
 - `record` exits with 0 at the end of its input, or with 143 or 130 if its grace runs out. That

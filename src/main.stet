@@ -48,7 +48,8 @@ data Init {
 Init is cli.Cli { low_battery as "--low-battery PERCENT" }
 
 data Run {
-  battery: cli.File?,  // a folder in /sys/class/power_supply to take readings from
+  battery: cli.File?,     // a folder in /sys/class/power_supply to take readings from
+  grace: Duration = 90s,  // how long after SIGTERM or SIGINT a clean exit counts as orderly
 }
 
 Run is cli.Cli { battery as "--battery FOLDER" }
@@ -87,7 +88,7 @@ fn perform(action: Action) -> u8 {
     :init(file, options) => init(file.path(), options)
     :run(file, program, arguments, options) => {
       command = exec.any_program(program.setting(), arguments)
-      supervisor.run(file.path(), options.battery?.path(), command)
+      supervisor.run(file.path(), options.battery?.path(), options.grace, command)
     }
     :record(file, options) => listener.record(file.path(), options.battery?.path(), options.grace)
     :report(file, options) => report(file.path(), options)

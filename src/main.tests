@@ -269,6 +269,13 @@ test "a request to stop that was ignored doesn't make a much later exit orderly"
   })
 }
 
+test "run's grace has to be a length of time" {
+  with_note_file(() => {
+    refused = run_command("run notes --grace soon -- echo ran")
+    expect refused.exit_code == 2 and refused.stderr.contains("grace")
+  })
+}
+
 // Requests come on whole seconds and the exit half a second after one, so there are no ties.
 type Seconds = Int where 1 <= it <= 200
 type Requests = List<(Seconds, Request)> where it.size <= 4
@@ -278,12 +285,14 @@ test "an exit is orderly just if it's clean, and the latest request to stop stil
   requests: Requests,
   last_gap: Seconds,
   is_clean: Bool,
+  grace: Seconds?,
 ) {
   with_note_file(() => {
     lifetime = 1s * (requests.sum(((gap, _)) => gap) + last_gap) - 500ms
     code = if is_clean { 0 } else { 1 }
     Exec.register("stubborn", Script { code, steps: [:sleep(lifetime)], ignores_signals: true })
-    keeper = start_command("run notes stubborn")
+    option = if grace is some(seconds) { "--grace {seconds}s " } else { "" }
+    keeper = start_command("run notes {option}stubborn")
     var now = 0s, asked_at: Duration? = none
     for (gap, request) in requests {
       wait(1s * gap)
@@ -298,7 +307,7 @@ test "an exit is orderly just if it's clean, and the latest request to stop stil
     }
 
     expect keeper.wait_for_exit(4m) == code
-    is_orderly = is_clean and asked_at is some(at) and lifetime - at <= 90s
+    is_orderly = is_clean and asked_at is some(at) and lifetime - at <= 1s * (grace else 90)
     verdict = if is_orderly { "orderly shutdown" } else { "exited with {code}" }
     expect headings().last() == "Not counted until the next start: {verdict}"
     expect report_text().count("asked to stop") == requests.count(((_, it)) => it is not :hup)

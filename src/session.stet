@@ -34,8 +34,11 @@ pub fn Session.note(edit self, event: Event) {
   }
 }
 
+// Returns the events of the lines that this chunk completes, for the caller to note.
+pub fn Session.parse(edit self, chunk: [u8]) -> List<Event> { @parser.feed(chunk) }
+
 pub fn Session.feed(edit self, chunk: [u8]) {
-  for event in @parser.feed(chunk) { @note(event) }
+  for event in @parse(chunk) { @note(event) }
 }
 
 fn Session.check_battery(edit self) {

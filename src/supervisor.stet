@@ -7,6 +7,7 @@ import sockets
 import tasks
 import unix { SignalKind }
 import ./ending
+import ./machine
 import ./notes { Event }
 import ./session { Session }
 
@@ -19,7 +20,14 @@ const max_pipe_bytes = 1 << 20
 
 type Ended = exited(code: u8) | killed(signal: u8)
 
-type Supervisor { run: Session, child: exec.Child, was_asked_to_stop: Bool = false }
+// The times are since boot, so a request to stop lapses while the device sleeps too.
+type Supervisor {
+  run: Session,
+  child: exec.Child,
+  grace: Duration,
+  asked_at: Duration? = none,  // when the latest request to stop was passed on
+  ended_at: Duration? = none,  // when the program was first seen to have ended
+}
 
 // The program shares the keeper's streams and process group, and writes its lines to descriptor 3.
 fn spawn(command: Command, take notes_end: net.Conn) -> exec.StartResult {
@@ -36,14 +44,31 @@ fn spawn(command: Command, take notes_end: net.Conn) -> exec.StartResult {
 }
 
 fn Supervisor.forward(edit self, signal: SignalKind) {
-  if signal is :term | :int {
-    @was_asked_to_stop = true
-    @run.note(:stop_requested(u8(signal.number)))
-  }
+  is_request = signal is :term | :int
+  if is_request { @run.note(:stop_requested(u8(signal.number))) }
 
+  now = machine.time_since_boot()
   if not Exec.has_ended(@child) and Exec.signal(@child, signal, false) is :failed(reason) {
     Log.line("lastwords: the program can't be signaled: {reason}")
+  } else if is_request {
+    @asked_at = now
   }
+}
+
+fn Supervisor.look_for_end(edit self) {
+  if @ended_at is none and Exec.has_ended(@child) { @ended_at = machine.time_since_boot() }
+}
+
+// Each note waits for the disk, and that time mustn't count against a program that has obeyed.
+fn Supervisor.feed(edit self, chunk: [u8]) {
+  for event in @run.parse(chunk) {
+    if @asked_at is not none { @look_for_end() }
+    @run.note(event)
+  }
+}
+
+fn Supervisor.has_ended_in_grace(self) -> Bool {
+  @asked_at is some(asked) and @ended_at is some(ended) and ended - asked <= @grace
 }
 
 // Returns false once no process has the pipe open.
@@ -73,7 +98,8 @@ fn Supervisor.watch(edit self, pipe: net.Conn, signals: sockets.SignalQueue) -> 
     if received is some(signal) { caught.push(signal) }
     while signals.next(0s) is some(signal) { caught.push(signal) }
 
-    @run.feed(chunk)
+    if status is not :timed_out { @look_for_end() }
+    @feed(chunk)
     for signal in caught { @forward(signal) }
     match status {
       :exited(code) => return :exited(u8(code))
@@ -101,7 +127,7 @@ fn Supervisor.supervise(edit self, pipe: net.Conn, signals: sockets.SignalQueue)
   }
 
   // A program that stops when it's asked to needn't write its own shutdown mark.
-  has_obeyed = @was_asked_to_stop and ending.is_clean_exit(last)
+  has_obeyed = @has_ended_in_grace() and ending.is_clean_exit(last)
   finish(edit @run, if has_obeyed { [:shutdown, last] } else { [last] })
   exit_code
 }
@@ -112,13 +138,13 @@ fn finish(edit run: Session, take last_words: List<Event>) {
 
 // Returns the program's exit code. As in a shell, that's 127 if it's missing, and 126 if it can't
 // be run for another reason.
-pub fn run(path: Path, battery: Path?, command: Command) -> u8 {
+pub fn run(path: Path, battery: Path?, grace: Duration, command: Command) -> u8 {
   sockets.receive_signals(forwarded, signals => {
     :ok(pipe, notes_end) = Exec.pipe() else fail error.other("a pipe can't be made")
     var current = session.start(path, battery)
     (exit_code, reason): (u8, LogLine) = match spawn(command, notes_end) {
       :started(child) => {
-        var supervisor = Supervisor { run: current, child }
+        var supervisor = Supervisor { run: current, child, grace }
         return supervisor.supervise(pipe, signals)
       }
       :not_runnable => (126, "it isn't a program")

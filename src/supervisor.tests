@@ -8,6 +8,7 @@ import ./snapshot
 with scenarios
 
 const sync_time = 10ms
+const grace = 100ms
 
 // A simulated child can't write to descriptor 3, so this puts its lines in the pipe for it.
 fn keeper_main() -> u8 {
@@ -16,7 +17,7 @@ fn keeper_main() -> u8 {
     :ok(pipe, notes_end) = Exec.pipe() else panic("no pipe")
     _ = Net.write(notes_end, io.read("lines"))
     :started(child) = spawn(exec.any_program("tracker"), notes_end) else panic("no child")
-    var supervisor = Supervisor { run: session.start("notes", none), child }
+    var supervisor = Supervisor { run: session.start("notes", none), child, grace }
     supervisor.supervise(pipe, signals)
   }) catch e {
     panic("{e}")
@@ -24,10 +25,15 @@ fn keeper_main() -> u8 {
 }
 
 // Returns the verdict on a program that exits with 0 after `lifetime`, unless it's stopped first.
-fn verdict(line_count: Size, lifetime: Duration, signaled_at: Duration) -> Ending? {
+fn verdict(
+  line_count: Size,
+  lifetime: Duration,
+  signaled_at: Duration,
+  is_stubborn: Bool = false,
+) -> Ending? {
   var found: Ending? = none
   scenarios.run(keeper_main, autostart: false, () => {
-    Exec.register("tracker", Script { steps: [:sleep(lifetime)] })
+    Exec.register("tracker", Script { steps: [:sleep(lifetime)], ignores_signals: is_stubborn })
     write_file("lines", "note tick\n".repeat(line_count))
     set_disk_fault(:slow(sync_time))
     keeper = start_command("")
@@ -54,4 +60,14 @@ test "an exit is orderly only if the request came first, however far behind the 
   later = earlier + each(10ms, 500ms, 2s)
   expect verdict(line_count, later, signaled_at: earlier) == :orderly
   expect verdict(line_count, earlier, signaled_at: later + longest_read) == :exited(0)
+}
+
+// A request that comes during the first read's notes is noted and passed on after the second's.
+// Here the program's lifetime also takes in the five syncs of the keeper's start.
+const passed_on_at = sync_time * (5 + 2 * session.chunk_bytes / "note tick\n".size + 1)
+
+test "a backlog neither uses up the grace nor stretches it" {
+  line_count = each(205, 300, 1000)
+  expect verdict(line_count, passed_on_at + grace - 30ms, 500ms, is_stubborn: true) == :orderly
+  expect verdict(line_count, passed_on_at + grace + 30ms, 500ms, is_stubborn: true) == :exited(0)
 }

@@ -8,12 +8,13 @@ fail() { echo "$*"; exit 1; }
 "$PROGRAM" init notes > /dev/null
 [ $(($(stat -c '%b * %B' notes))) -ge "$(stat -c %s notes)" ] || fail "the file is sparse"
 
-# Runs a shell line under the keeper, and checks the exit code and the verdict.
+# Runs a shell line under the keeper, with any options, and checks the exit code and the verdict.
 check() {
-  code=0
-  "$PROGRAM" run notes -- sh -c "$3" > out 2> err || code=$?
-  [ "$code" = "$1" ] || fail "$3: expected exit code $1, but got $code: $(cat err)"
-  expect_verdict "$2"
+  expected=$1 verdict=$2 line=$3 code=0
+  shift 3
+  "$PROGRAM" run notes "$@" -- sh -c "$line" > out 2> err || code=$?
+  [ "$code" = "$expected" ] || fail "$line: expected exit code $expected, got $code: $(cat err)"
+  expect_verdict "$verdict"
 }
 
 expect_verdict() {
@@ -95,6 +96,17 @@ echo Charging > cell/status
 "$PROGRAM" run notes --battery supply true
 expect_verdict "exited with 0"
 expect_text report "battery: 42%, charging"
+
+# A request to stop lapses, unless it's repeated. The program's own mark doesn't.
+ignore='trap "" TERM; kill -TERM $PPID'
+check 0 "orderly shutdown" "$ignore; sleep 2"
+check 0 "orderly shutdown" "$ignore; sleep 3; $ignore; sleep 0.5" --grace 2s
+check 0 "orderly shutdown" "$ignore; echo shutdown >&3; sleep 2" --grace 1s
+check 143 "killed by SIGTERM" "$ignore; sleep 2; trap - TERM; kill -TERM \$\$" --grace 1s
+check 0 "exited with 0" "$ignore; sleep 2; echo begin sync >&3" --grace 1s
+expect_text report "asked to stop by SIGTERM"
+check 0 "exited with 0" true
+expect_text report "1 x exited with 0 during sync"
 
 # Input that can't be read has ended too, and the keeper says so before it goes.
 code=0
