@@ -314,6 +314,16 @@ test "an exit is orderly just if it's clean, and the latest request to stop stil
   })
 }
 
+test "run leaves its program's arguments alone" {
+  with_note_file(() => {
+    Exec.register("echo", Script {})
+    expect run_command("run notes echo --battery x y") == CommandResult {}
+    expect run_command("run notes echo --battery x --grace 1s -- --help y") == CommandResult {}
+    expect Exec.calls.map(words => words.join(" "))
+      == ["echo --battery x y", "echo --battery x --grace 1s -- --help y"]
+  })
+}
+
 test "run doesn't start a program whose run couldn't be counted" {
   with_note_file(() => {
     Exec.register("tracker", Script {})
