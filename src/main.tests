@@ -1,5 +1,6 @@
 // These tests run the real main on a simulated machine.
 import exec { Script, Scripts }
+import shlex
 import sim
 import tasks
 import server/scenarios {
@@ -321,6 +322,46 @@ test "run leaves its program's arguments alone" {
     expect run_command("run notes echo --battery x --grace 1s -- --help y") == CommandResult {}
     expect Exec.calls.map(words => words.join(" "))
       == ["echo --battery x y", "echo --battery x --grace 1s -- --help y"]
+  })
+}
+
+const tricky_words: List<Text> = [
+  "--", "--help", "-h", "--battery", "--grace", "--grace=1s", "--other", "-", "-3", "", "a b",
+  "run",
+]
+
+type Picks = List<u8> where it.size <= 6
+
+test "whatever comes after the program's name is the program's" (picks: Picks) {
+  with_note_file(() => {
+    Exec.register("tracker", Script {})
+    words = ["tracker"].map(it => Text(it))
+      + picks.map(pick => tricky_words[Int(pick) % tricky_words.size])
+    starts = [
+      "run notes",
+      "run notes --",
+      "run -- notes",
+      "run --grace 1s notes",
+      "run notes --grace=1s",
+      "run notes --battery tracker --grace 1s",
+      "run notes --grace 1s --",
+    ]
+
+    for start in starts {
+      expect run_command("{start} {shlex.join(words)}").exit_code == 0
+    }
+
+    expect Exec.calls == List.filled(starts.size, words)
+  })
+}
+
+test "whatever comes before it is the keeper's" {
+  with_note_file(() => {
+    expect run_command("run notes --help tracker").stdout.contains("--grace")
+    wrong = each("run notes", "run notes --", "run notes --other tracker", "run notes --grace")
+    expect run_command(wrong).exit_code == 2
+    expect run_command("run notes --grace soon tracker --help").exit_code == 2
+    expect Exec.calls.is_empty()
   })
 }
 
