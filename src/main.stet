@@ -2,6 +2,7 @@
 import cli
 import exec
 import io
+import system { Setting }
 import ./catalog { Capacity }
 import ./disk
 import ./json_report
@@ -29,13 +30,19 @@ claim never uses files except [
 claim never uses disk.overwrite except [recorder.start, Recorder.note, Recorder.catch_up]
 claim before io.open_to_write(create: may_create) { not may_create }
 
+// A `cli.File` needs `cli.read`, which can't stop at the name of `run`'s program. Nor can it be
+// shown other words, since the limits would still parse the real ones to see which files they name.
+type FileName = Text
+  where it != "", "the path is empty",
+    it != "-", "- isn't accepted in place of a file. For a file with that name, write ./-"
+
 // Keeps notes of what a program is doing, and works out how each of its runs ended.
 type Action =
-  | init(file: cli.File, Init)  // reserve the space for a new note file
+  | init(file: FileName, Init)  // reserve the space for a new note file
   // start a run of a program that writes its notes to descriptor 3
-  | run(file: cli.File, program: cli.Setting, arguments: List<Text>, Run)
-  | record(file: cli.File, Record)  // start a run, and keep the notes on standard input
-  | report(file: cli.File, Report)  // print the counts and the examples
+  | run(file: FileName, program: Text, arguments: List<Text>, Run)
+  | record(file: FileName, Record)  // start a run, and keep the notes on standard input
+  | report(file: FileName, Report)  // print the counts and the examples
 
 Action is cli.Cli
 
@@ -48,14 +55,14 @@ data Init {
 Init is cli.Cli { low_battery as "--low-battery PERCENT" }
 
 data Run {
-  battery: cli.File?,     // a folder in /sys/class/power_supply to take readings from
+  battery: FileName?,     // a folder in /sys/class/power_supply to take readings from
   grace: Duration = 90s,  // how long after SIGTERM or SIGINT a clean exit counts as orderly
 }
 
 Run is cli.Cli { battery as "--battery FOLDER" }
 
 data Record {
-  battery: cli.File?,     // a folder in /sys/class/power_supply to take readings from
+  battery: FileName?,     // a folder in /sys/class/power_supply to take readings from
   grace: Duration = 10s,  // how long to read on after SIGTERM or SIGINT
 }
 
@@ -83,19 +90,50 @@ fn report(path: Path, options: Report) -> u8 {
   0
 }
 
-fn perform(action: Action) -> u8 {
+// Only the argument itself can be made into a path, and not the parser's copy of it.
+fn path_of(name: FileName, words: [Setting]) -> Path {
+  candidates = words + words.filter_map(word => word.after_prefix("--battery="))
+  word = candidates.first_where(each => each == name) else panic("a file's name is an argument")
+  "{word}"
+}
+
+fn perform(action: Action, words: [Setting]) -> u8 {
   match action {
-    :init(file, options) => init(file.path(), options)
+    :init(file, options) => init(path_of(file, words), options)
     :run(file, program, arguments, options) => {
-      command = exec.any_program(program.setting(), arguments)
-      supervisor.run(file.path(), options.battery?.path(), options.grace, command)
+      command = exec.any_program(program, arguments)
+      battery = options.battery.map(name => path_of(name, words))
+      supervisor.run(path_of(file, words), battery, options.grace, command)
     }
-    :record(file, options) => listener.record(file.path(), options.battery?.path(), options.grace)
-    :report(file, options) => report(file.path(), options)
+    :record(file, options) => {
+      battery = options.battery.map(name => path_of(name, words))
+      listener.record(path_of(file, words), battery, options.grace)
+    }
+    :report(file, options) => report(path_of(file, words), options)
   }
 }
 
+fn is_unfinished(words: [Str]) -> Bool {
+  _ = cli.parse<Action>("lastwords", words) catch e { return e.reason is :too_few | :missing_value }
+  false
+}
+
+// All that follows the program's name is the program's. A `cli.Rest` can only follow a command's
+// first operand, so this puts in a `--` as soon as `run` has all that it needs.
+fn parse(words: [Str]) -> Action {
+  if words.first() == "run" {
+    for at, word in words {
+      if word == "--" { break }
+      if is_unfinished(words[..at + 1]) { continue }
+      return cli.parse<Action>("lastwords", words[..at + 1] + ["--"] + words[at + 1..])
+    }
+  }
+
+  cli.parse<Action>("lastwords", words)
+}
+
 fn main() -> u8 {
-  action = cli.read<Action>("lastwords") catch e { return cli.report(e) }
-  perform(action) catch e { io.report(keeper_failed, "lastwords: {e}") }
+  words = Env.args()
+  action = parse(words.map(word => word[..])) catch e { return cli.report(e) }
+  perform(action, words) catch e { io.report(keeper_failed, "lastwords: {e}") }
 }

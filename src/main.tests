@@ -34,6 +34,7 @@ test "report reads a new file, and refuses any other kind" {
     expect run_command("report letter")
       == CommandResult { exit_code: 125, stderr: "lastwords: \"letter\": it isn't a note file\n" }
     expect run_command("report missing").exit_code == 125
+    expect run_command(each("report ''", "report -", "record notes --battery=")).exit_code == 2
   })
 }
 

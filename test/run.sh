@@ -96,6 +96,14 @@ echo Charging > cell/status
 "$PROGRAM" run notes --battery supply true
 expect_verdict "exited with 0"
 expect_text report "battery: 42%, charging"
+"$PROGRAM" run notes --battery=supply true --battery=missing
+expect_verdict "exited with 0"
+expect_text report "battery: 42%, charging"
+
+# The program's arguments reach it byte for byte.
+odd=$(printf '\377')
+"$PROGRAM" run notes printf '<%s>' --battery x --grace 1s -- --help '' "$odd" > out
+[ "$(cat out)" = "<--battery><x><--grace><1s><--><--help><><$odd>" ] || fail "it got $(cat out)"
 
 # A request to stop lapses, unless it's repeated. The program's own mark doesn't.
 ignore='trap "" TERM; kill -TERM $PPID'
