@@ -1,29 +1,10 @@
 # Notes
 
 ## Open questions about the spec
-- **Should an ending be saved ahead of a backlog of lines?** Taken as no: each line is synced in
-  turn, and the ending last. If the keeper is killed or the device resets before it has caught up, a
-  crash that it saw is unknown, and an activity whose `end` was still in the pipe is blamed. A mark
-  that's still unread when `record`'s grace runs out is lost too. The alternative is to sync lines
-  in batches, where a power cut could damage a whole batch.
-- **Is a start that dies while examining the previous run a run too?** Taken as yes, since a boot
-  loop is worth knowing about. A start saves its number before it examines anything, and the next
-  one counts it as unknown. One that dies before that first write leaves nothing to count.
-- **What is enough evidence of a flat battery?** Taken as all of these: the last reading was low and
-  discharging, it was at most ten minutes older than the last note, no slot is damaged, and the
-  machine had rebooted by the next start. A reboot alone is unknown, since a watchdog, a kernel panic
-  and a loose contact all look the same. A request to stop doesn't count against it, since a low
-  battery may prompt one. So a reboot at 4% that kills the keeper before the program has ended is
-  taken for a flat battery.
-- **Which incidents are similar?** Taken as those with the same ending, whose newest unfinished
-  activities begin with the same word. Orderly and flat-battery endings ignore the activity.
-- **May an activity be blamed when notes are damaged?** Taken as no, since its `end` may be the note
-  that was lost. Such a run is grouped by its ending alone. Its example still lists the activities
-  that have no `end`, under a warning.
-- **What if there are more groups than room?** No group is ever dropped. A run that would need a new
-  one is counted under its cause, without an example.
-- **Should the tracker's program start if the note file can't be used?** Taken as no, since that run
-  could never be counted. The keeper exits with a code of its own, so a boot script can choose.
+- **Does a request to stop count if the program has ended before it can be passed on?** Taken as
+  yes if the keeper finds both at the same look, which it takes after each 1,024 bytes of lines.
+  Ctrl-C reaches both processes, and the program may be the first to react. The price is that a
+  clean exit just before a request, behind a backlog, is orderly. A later request changes nothing.
 
 ## Rules that must always hold
 1. Each ended run is counted exactly once, even if the next run dies while examining it.
@@ -38,8 +19,22 @@
 9. A request to stop that has lapsed never makes an ending orderly.
 
 ## Other rules
-- Each note is synced before the next is written. A program that writes faster than the disk waits
-  on its pipe, and lines that are still in the pipe are lost in a power cut.
+- Each line is synced in turn, and the ending last. A program that writes faster than the disk waits
+  on its pipe. If the keeper dies before it has caught up, a crash that it saw is unknown. A mark
+  that's still unread when `record`'s grace runs out is lost too.
+- A start that dies while examining the previous run is a run too, and the next start counts it as
+  unknown. One that dies before its first write leaves nothing to count.
+- A flat battery needs all of these: the last reading was low and discharging, it was at most ten
+  minutes older than the last note, no slot is damaged, and the machine had rebooted by the next
+  start. A reboot alone is unknown. A request to stop doesn't count against it, so a reboot at 4%
+  that kills the keeper before the program has ended is taken for a flat battery.
+- Incidents are similar if they have the same ending, and their newest unfinished activities begin
+  with the same word. Orderly and flat-battery endings ignore the activity.
+- A run with damaged notes is grouped by its ending alone. Its example still lists the activities
+  that have no `end`, under a warning.
+- No group is ever dropped. A run that would need a new one, when there's no room, is counted under
+  its cause, without an example.
+- If the note file can't be used, `run` doesn't start the program, and exits with 125.
 - A new note replaces the oldest, other than unfinished activities, the latest battery reading and a
   standing mark. Unfinished activities may hold half the slots. Beyond that the oldest are
   forgotten, and the report says how many.
@@ -52,8 +47,6 @@
   is `exited`. Requests are always noted, and a program's own mark never lapses.
 - `run`'s grace begins when the signal is passed on, and goes on while the device sleeps. The keeper
   does nothing to the program when it runs out.
-- The keeper looks for signals after each 1,024 bytes of lines. A request that it finds at the same
-  look as the program's end counts as in time, since Ctrl-C reaches both. A later one changes nothing.
 - `run` also passes on SIGHUP, SIGQUIT, SIGUSR1 and SIGUSR2. The program is killed if its keeper is.
   A program that's missing gives exit code 127, and one that can't be run gives 126.
 - `record` exits with 0 at the end of its input, or with 143 or 130 if its grace runs out. That
