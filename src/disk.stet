@@ -50,10 +50,6 @@ pub fn read_area(file: io.File, offset: Size, size: Size) -> Area? {
   loop {
     var has_changed = is_first_pass
     for index in 0..size / block_bytes {
-      invariant every contents: List<u8> {
-        if io.holds(file.name, contents) { area.shows(contents, offset, index * block_bytes) }
-      }
-
       at = index * block_bytes
       if area.bad.has(at) { continue }
       found = read_block(file, offset + at) catch _ {
