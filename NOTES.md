@@ -1,10 +1,7 @@
 # Notes
 
 ## Open questions about the spec
-- **Does a request to stop count if the program has ended before it can be passed on?** Taken as
-  yes if the keeper finds both at the same look, which it takes after each 1,024 bytes of lines.
-  Ctrl-C reaches both processes, and the program may be the first to react. The price is that a
-  clean exit just before a request, behind a backlog, is orderly. A later request changes nothing.
+None.
 
 ## Rules that must always hold
 1. Each ended run is counted exactly once, even if the next run dies while examining it.
@@ -17,6 +14,12 @@
 8. A run with notes that couldn't be read is never called orderly or a flat battery, and no activity
    is blamed for it.
 9. A request to stop that has lapsed never makes an ending orderly.
+10. A run is never put down to a version other than its own, whichever start counts it.
+11. `retire` never removes a group that has a counted run after RUN, so nothing is dropped that the
+    export didn't have.
+12. A kill or a power cut leaves a `retire` wholly done or not done. Whatever it overlaps, each run
+    stays counted exactly once, as grouped, ungrouped or retired.
+13. The keeper changes no file but the note file, whatever its program's arguments name.
 
 ## Other rules
 - Each line is synced in turn, and the ending last. A program that writes faster than the disk waits
@@ -32,8 +35,23 @@
   with the same word. Orderly and flat-battery endings ignore the activity.
 - A run with damaged notes is grouped by its ending alone. Its example still lists the activities
   that have no `end`, under a warning.
-- No group is ever dropped. A run that would need a new one, when there's no room, is counted under
-  its cause, without an example.
+- Only `retire` removes a group. A run that would need a new one, when there's no room, is counted
+  under its cause, without an example, and stays that way after a `retire`.
+- A run has the version that its own start was given, if any. One that's counted as an interrupted
+  start has none. Versions don't split groups or change endings.
+- Four versions at most are listed. When a fifth is counted, the one whose last run is oldest loses
+  its counts, also within the groups, and starts from nothing if it returns. Totals stay, and
+  examples keep their versions. A version's counts by cause include ungrouped and retired runs.
+- The word after `--firmware` is the version, even if it begins with a dash.
+- `retire` frees its groups' places, with one still held for each cause that has no group. A failure
+  that returns starts a new group. It isn't a run, and leaves uncounted runs and their notes alone.
+- `retire`'s RUN is written in digits alone, and may have any number of them. If it exceeds the
+  counted runs, the exit is 125 and nothing is written.
+- Otherwise `retire` saves the counts even if it removes nothing. So it mends them as a start does,
+  and makes sure of an earlier `retire` that was cut short. After any other failure it may be done
+  or not, and can be run again.
+- A start and a `retire`, or two `retire`s, take turns, and wait for as long as that takes. A keeper
+  that has finished starting holds nobody up. An earlier release's start doesn't take turns.
 - If the note file can't be used, `run` doesn't start the program, and exits with 125.
 - A new note replaces the oldest, other than unfinished activities, the latest battery reading and a
   standing mark. Unfinished activities may hold half the slots. Beyond that the oldest are
@@ -45,6 +63,10 @@
   within `run`'s grace of the latest SIGTERM or SIGINT that it passed on, the keeper writes the
   shutdown mark for it. A later exit is judged as if nobody had asked, and with no mark, even code 0
   is `exited`. Requests are always noted, and a program's own mark never lapses.
+- A request to stop counts if the keeper finds it at the same look as the program's end, though it
+  can't be passed on, since Ctrl-C reaches both and the program may be the first to react. The keeper
+  looks after each 1,024 bytes of lines, so a clean exit just before a request, behind a backlog, is
+  orderly. A later request changes nothing.
 - `run`'s grace begins when the signal is passed on, and goes on while the device sleeps. The keeper
   does nothing to the program when it runs out.
 - `run` also passes on SIGHUP, SIGQUIT, SIGUSR1 and SIGUSR2. The program is killed if its keeper is.
@@ -71,6 +93,7 @@
 - A second keeper on the same file is refused, and isn't a run.
 - A file whose header or both copies of the counts are damaged or can't be read is refused, and left
   as it is. To start afresh, remove it and run `init` again.
-- Going back to the first release keeps the counts, but it takes the last run's notes for damaged.
+- An earlier release's file is used in place, at the same size. Once this release has made or changed
+  a file, earlier ones refuse it.
 - A report shows the oldest uncounted run apart from the counts. Only the next start can tell that
   the machine rebooted, so until then a flat battery shows as unknown, with its last reading.
