@@ -1,6 +1,7 @@
 // Counts ended runs in groups of similar incidents, and keeps a fixed number of examples of them.
 import bytes { Bytes }
 import ./ending { Cause, Ending }
+import ./firmware { Release, Version, max_listed }
 import ./notes { Label }
 import ./trace { Trace }
 
@@ -11,7 +12,12 @@ pub type Capacity = Int where 8 <= it <= 256
 pub data Signature { ending: Ending, activity: Label? = none }
 
 // `started_at` is none for a run that died before it could write that down.
-pub data Example { run: Size, started_at: Moment? = none, trace: Trace = Trace {} }
+pub data Example {
+  run: Size,
+  started_at: Moment? = none,
+  firmware: Version? = none,
+  trace: Trace = Trace {},
+}
 
 pub data Group {
   signature: Signature,
@@ -19,6 +25,8 @@ pub data Group {
   last_run: Size,
   first: Example,
   latest: Example? = none,  // This is none if there has been one run, or there's no room.
+  // How many of its runs were on each of the catalog's releases, by their positions.
+  by_release: [Size; max_listed] = [0; max_listed],
 }
 
 pub type Catalog {
@@ -26,6 +34,7 @@ pub type Catalog {
   pub readonly total: Size = 0,
   pub readonly groups: List<Group> = [],
   pub readonly ungrouped: Map<Cause, Size> = Map(),  // These runs found no room for their group.
+  releases: List<Release> = [],  // Each keeps its position for as long as it's listed.
 }
   // Each run is counted in exactly one place.
   claim @total == @groups.sum(group => group.count) + @ungrouped.values().sum()
@@ -36,6 +45,11 @@ pub type Catalog {
   // A latest example really is its group's latest run.
   claim every group in @groups {
     if group.latest is some(latest) { latest.run == group.last_run }
+  }
+  // Four versions at most are listed, and none of them twice.
+  // allow(slow-guard): the size is tested first.
+  claim @releases.size <= max_listed and every at, release in @releases {
+    every earlier in 0..at { @releases[earlier].version != release.version }
   }
 
 pub Catalog is Bytes
@@ -113,6 +127,18 @@ pub fn Catalog.ranked_groups(self) -> List<Group> {
   @groups.sorted_by(group => (group.signature.ending is :orderly, -Int(group.count)))
 }
 
+// Returns the listed versions in order of their last runs, oldest first.
+pub fn Catalog.listed(self) -> List<Release> { @releases.sorted_by(release => release.last_run) }
+
+fn Catalog.position_of(self, version: Str) -> Int? {
+  @releases.find_where(release => release.version == version)
+}
+
+// Returns how many of a group's runs are put down to this version.
+pub fn Catalog.count_on(self, group: Group, version: Str) -> Int {
+  if @position_of(version) is some(position) { group.by_release[position] } else { 0 }
+}
+
 fn has_group_for(groups: [Group], cause: Cause) -> Bool {
   groups.any(group => group.signature.ending.cause() == cause)
 }
@@ -131,6 +157,31 @@ fn drop_second_example(edit groups: List<Group>) {
     group => (group.latest is none, group.signature.ending is not :orderly, group.last_run)
   ) else panic("a full catalog has groups")
   groups[position].latest = none
+}
+
+// Lists a version with no counts, in place of the one whose last run is oldest if there's no room.
+// Returns its position.
+fn Catalog.list(edit self, version: Version, run: Size) -> Int {
+  release = Release { version, last_run: run }
+  if @releases.size < max_listed {
+    @releases.push(release)
+    return @releases.size - 1
+  }
+
+  position = @releases.find_min_by(each => each.last_run) else panic("a full list has versions")
+  @releases[position] = release
+  for edit group in @groups { group.by_release[position] = 0 }
+  position
+}
+
+// Puts a run that has just been counted down to its version.
+fn Catalog.count_version(edit self, signature: Signature, version: Version) {
+  position = @position_of(version) else @list(version, @total)
+  @releases[position].last_run = @total
+  @releases[position].causes[Int(signature.ending.cause())] += 1
+  if edit @groups.first_where(each => each.signature == signature) is some(group) {
+    group.by_release[position] += 1
+  }
 }
 
 // Counts the next run. Runs are numbered from 1, and come in order.
@@ -202,6 +253,7 @@ pub fn Catalog.add(edit self, signature: Signature, take example: Example) {
     }
   }
 
+  own_version = copy example.firmware
   is_full = @example_count() == @capacity
   cause = signature.ending.cause()
   if @groups.find_where(group => group.signature == signature) is some(position) {
@@ -217,4 +269,5 @@ pub fn Catalog.add(edit self, signature: Signature, take example: Example) {
   }
 
   @total += 1
+  if own_version is some(version) { @count_version(signature, version) }
 }

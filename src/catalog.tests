@@ -1,6 +1,9 @@
 import ./notes { Note }
 
-fn Catalog.see(edit self, signature: Signature) { @add(signature, Example { run: @total + 1 }) }
+fn Catalog.see(edit self, signature: Signature, version: Version? = none) {
+  @add(signature, Example { run: @total + 1, firmware: version })
+}
+
 fn crash_in(activity: Str) -> Signature { Signature { ending: :crashed(11), activity } }
 
 // Returns each group's count, and the runs that it has as examples.
@@ -85,4 +88,69 @@ test "the catalog agrees with a list of every run" (runs: List<(Kind, Job)>) {
     expect catalog.count_of(cause) == seen.size
     if seen.first() is some(first) { expect catalog.groups.any(group => group.signature == first) }
   }
+}
+
+test "a fifth version displaces the one whose last run is oldest, which returns with nothing" {
+  var catalog = Catalog.new(8)
+  for version in ["A", "B", "A", "C", "D", "E", "B"] { catalog.see(crash_in("sync"), version) }
+  catalog.see(crash_in("sync"))
+  expect catalog.listed().map(it => (Text(it.version), Int(it.last_run), it.count_of(:crashed)))
+    == [("C", 4, 1), ("D", 5, 1), ("E", 6, 1), ("B", 7, 1)]
+
+  group = catalog.groups[0]
+  expect ["A", "B", "C", "D", "E"].map(it => catalog.count_on(group, it)) == [0, 1, 1, 1, 1]
+  expect group.count == 8 and group.first.firmware == "A"
+}
+
+type Build = a | b | c | d | e | f
+type Run { signature: Signature, build: Build? }
+
+// A version is dropped once four others have run since it last did. Returns the numbers of the runs
+// that it still has.
+fn runs_kept_for(build: Build, history: [Run]) -> List<Int> {
+  var kept = List<Int>(), others = Set<Build>()
+  for index, run in history {
+    current = run.build else continue
+    if current == build {
+      kept.push(index + 1)
+      others = Set()
+    } else {
+      _ = others.add(current)
+      if others.size == 4 { kept.clear() }
+    }
+  }
+
+  kept
+}
+
+fn expect_versions(catalog: Catalog, history: [Run]) {
+  for build in Build.all {
+    kept = runs_kept_for(build, history)
+    listed = catalog.listed()
+    release = listed.first_where(each => each.version == build.name)
+    expect release.map(it => Int(it.last_run)) == kept.last()
+    for cause in Cause.all {
+      expect (release?.count_of(cause) else 0)
+        == kept.count(run => history[run - 1].signature.ending.cause() == cause)
+    }
+
+    for group in catalog.groups {
+      expect catalog.count_on(group, build.name) == kept.count(
+        run => run >= group.first.run and history[run - 1].signature == group.signature
+      )
+    }
+  }
+}
+
+test "each version's counts agree with a list of every run" (runs: List<(Kind, Job, Build?)>) {
+  var catalog = Catalog.new(9), unversioned = Catalog.new(9), history = List<Run>()
+  for (kind, job, build) in runs {
+    signature = Signature { ending: kind.ending, activity: job.name }
+    catalog.see(signature, build.map(it => Version(it.name)))
+    unversioned.see(signature)
+    history.push(Run { signature, build })
+  }
+
+  expect_versions(catalog, history)
+  expect catalog.summary() == unversioned.summary()
 }

@@ -1,6 +1,7 @@
 import system { FakeDisk }
 import ./catalog { Example, Group, Signature }
 import ./ending { Cause }
+import ./firmware { Release, Version }
 import ./ledger { Launch }
 import ./notes { Note }
 
@@ -39,26 +40,49 @@ test "a file that can't be used says why" {
 const huge: Size = 1 << 56
 const far_future = Moment.from_ms(500_000_000_000_000)
 
+const longest_version: Version = "x".repeat(firmware.max_version_bytes)
+
+fn largest_group(slot_count: Size) -> Group {
+  label: notes.Label = "x".repeat(notes.max_label_bytes)
+  note = Note { number: huge, at: forever, event: :end(label), closes: huge }
+  longest = Trace { notes: List.filled(slot_count, note), is_damaged: true, forgotten: huge }
+  first = Example { run: huge, started_at: far_future, firmware: longest_version, trace: longest }
+  signature = Signature { ending: :unknown(:rebooted), activity: label }
+  Group { signature, count: huge, last_run: huge, first, by_release: [huge; firmware.max_listed] }
+}
+
 data Encoded is Bytes { group: Group }
 
 // A group with one example takes more room than a second example does.
 test "the largest group fits in an example's space" {
-  label: notes.Label = "x".repeat(notes.max_label_bytes)
-  note = Note { number: huge, at: forever, event: :end(label), closes: huge }
   slot_count = each(16, 256)
-  longest = Trace { notes: List.filled(slot_count, note), is_damaged: true, forgotten: huge }
-  first = Example { run: huge, started_at: far_future, trace: longest }
-  signature = Signature { ending: :unknown(:rebooted), activity: label }
-  group = Group { signature, count: huge, last_run: huge, first }
+  group = largest_group(slot_count)
   expect bytes.encode(Encoded { group }).size <= slot_count * max_note_bytes + max_example_overhead
 }
 
-test "the rest of the ledger fits in its space" {
+// The size of a ledger with no groups and no listed versions.
+fn largest_rest() -> Int {
   var state = Ledger.new(256)
   state.announce(none)
   state.settle(Trace {}, 5, Launch { at: far_future, boot: [0xff; 16] })
   state.announce([0; 16])
 
   // Its two counters may grow by 8 bytes each, and each cause may get a name and a count.
-  expect bytes.encode(state).size + 2 * 8 + Cause.all.size * 12 <= max_ledger_overhead
+  bytes.encode(state).size + 2 * 8 + Cause.all.size * 12
+}
+
+test "the rest of the ledger fits in its space" { expect largest_rest() <= max_ledger_overhead }
+
+data Lists is Bytes { groups: List<Group>, releases: List<Release> }
+
+test "the listed versions fit in what the largest groups leave over" {
+  (slot_count, examples) = (each(16, 17, 24, 255, 256), each(8, 9, 24, 256))
+  release = Release { version: longest_version, last_run: huge, causes: [huge; 7] }
+  lists = Lists {
+    groups: List.filled(examples, largest_group(slot_count)),
+    releases: List.filled(firmware.max_listed, release),
+  }
+
+  expect largest_rest() + bytes.encode(lists).size
+    <= max_ledger_overhead + examples * (slot_count * max_note_bytes + max_example_overhead)
 }
