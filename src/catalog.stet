@@ -135,8 +135,15 @@ fn Catalog.position_of(self, version: Str) -> Int? {
 }
 
 // Returns how many of a group's runs are put down to this version.
-pub fn Catalog.count_on(self, group: Group, version: Str) -> Int {
+fn Catalog.count_on(self, group: Group, version: Str) -> Int {
   if @position_of(version) is some(position) { group.by_release[position] } else { 0 }
+}
+
+// Returns a group's counts on the listed versions, in their order, and without the zeros.
+pub fn Catalog.versions_of(self, group: Group) -> List<(Version, Int)> {
+  @listed()
+    .map(release => (copy release.version, @count_on(group, release.version)))
+    .filter(((_, count)) => count > 0)
 }
 
 fn has_group_for(groups: [Group], cause: Cause) -> Bool {

@@ -2,6 +2,7 @@
 import json { Json }
 import ./catalog { Example, Group }
 import ./ending { Cause, Ending }
+import ./firmware { Release, Version }
 import ./notes { Battery, Event, Note }
 import ./snapshot { Snapshot, Uncounted }
 import ./wording
@@ -11,14 +12,18 @@ data Report is Json {
   causes: Map<Text, Int>,
   groups: List<GroupView>,
   ungrouped: Map<Text, Int>,
+  firmware: List<ReleaseView>?,
   uncounted: UncountedView?,
 }
+
+data ReleaseView { version: Text, last_run: Int, causes: Map<Text, Int> }
 
 data GroupView {
   ending: EndingView,
   activity: Text?,
   count: Int,
   last_run: Int,
+  firmware: Map<Text, Int>?,
   first: ExampleView,
   latest: ExampleView?,
 }
@@ -34,6 +39,7 @@ data UncountedView {
 
 data ExampleView {
   run: Int,
+  firmware: Text?,
   started_at: Moment?,
   is_damaged: Bool,
   forgotten_activities: Int,
@@ -96,6 +102,7 @@ fn example_view(example: Example) -> ExampleView {
   evidence = example.trace
   ExampleView {
     run: example.run,
+    firmware: example.firmware,
     started_at: example.started_at,
     is_damaged: evidence.is_damaged,
     forgotten_activities: evidence.forgotten,
@@ -106,12 +113,14 @@ fn example_view(example: Example) -> ExampleView {
   }
 }
 
-fn group_view(group: Group) -> GroupView {
+fn group_view(group: Group, versions: [(Version, Int)]) -> GroupView {
+  counts = Map.of(versions, ((version, count)) => (Text(version), count))
   GroupView {
     ending: ending_view(group.signature.ending),
     activity: group.signature.activity,
     count: group.count,
     last_run: group.last_run,
+    firmware: if counts.is_empty() { none } else { counts },
     first: example_view(group.first),
     latest: group.latest.map(example_view),
   }
@@ -136,14 +145,24 @@ fn tally(count_of: fn(Cause) -> Int) -> Map<Text, Int> {
   counts
 }
 
+fn release_view(release: Release) -> ReleaseView {
+  ReleaseView {
+    version: release.version,
+    last_run: release.last_run,
+    causes: tally(cause => release.count_of(cause)),
+  }
+}
+
 // Returns one line, so that the reports of many devices can go in one file.
 pub fn render(seen: Snapshot) -> Text {
   counted = seen.catalog
+  releases = counted.listed().map(release_view)
   report = Report {
     runs: counted.total,
     causes: tally(cause => counted.count_of(cause)),
-    groups: counted.ranked_groups().map(group_view),
+    groups: counted.ranked_groups().map(group => group_view(group, counted.versions_of(group))),
     ungrouped: tally(cause => counted.ungrouped.get(cause) else 0),
+    firmware: if releases.is_empty() { none } else { releases },
     uncounted: seen.uncounted.map(uncounted_view),
   }
 

@@ -96,3 +96,32 @@ test "each kind of note is exported with its details" {
       .contains(`"notes":[{"number":0,"at_ms":0,"kind":` + details + "}]")
   }
 }
+
+test "versions are exported in the order of their last runs, and left out where there are none" {
+  var counted = Catalog.new(8)
+  counted.add(Signature { ending: :orderly }, Example { run: 1, firmware: "1.3" })
+  counted.add(Signature { ending: :exited(1) }, Example { run: 2, firmware: `a"b` })
+  counted.add(Signature { ending: :exited(1) }, Example { run: 3, firmware: "1.3" })
+  counted.add(Signature { ending: :not_started }, Example { run: 4 })
+  uncounted = Uncounted {
+    example: Example { run: 5, firmware: "1.4" },
+    ending: none,
+    later_starts: 0,
+  }
+
+  expected = [
+    `{"runs":4,"causes":{"orderly":1,"exited":2,"not_started":1},"groups":[`,
+    `{"ending":{"cause":"exited","code":1},"count":2,"last_run":3,"firmware":{"a\"b":1,"1.3":1},`,
+    `"first":{"run":2,"firmware":"a\"b"},"latest":{"run":3,"firmware":"1.3"}},`,
+    `{"ending":{"cause":"not_started"},"count":1,"last_run":4,"first":{"run":4}},`,
+    `{"ending":{"cause":"orderly"},"count":1,"last_run":1,"firmware":{"1.3":1},`,
+    `"first":{"run":1,"firmware":"1.3"}}],"ungrouped":{},"firmware":[`,
+    `{"version":"a\"b","last_run":2,"causes":{"exited":1}},`,
+    `{"version":"1.3","last_run":3,"causes":{"orderly":1,"exited":1}}],`,
+    `"uncounted":{"is_running":true,"later_starts":0,"example":{"run":5,"firmware":"1.4"}}}`,
+  ]
+
+  no_notes = `,"is_damaged":false,"forgotten_activities":0,"unfinished":[],"notes":[]`
+  expect render(Snapshot { catalog: counted, uncounted }).replace(no_notes, "")
+    == "{expected.join("")}\n"
+}

@@ -2,6 +2,7 @@
 import time
 import ./catalog { Catalog, Example, Group }
 import ./ending { Cause }
+import ./firmware { Version }
 import ./snapshot { Snapshot, Uncounted }
 import ./trace { Trace }
 import ./wording
@@ -25,6 +26,7 @@ fn add_findings(edit out: Text, evidence: Trace) {
 
 fn add_example(edit out: Text, title: Str, example: Example) {
   out += "  {title}: run {example.run}"
+  if example.firmware is some(version) { out += ", firmware {version}" }
   if example.started_at is some(moment) { out += ", started {time.format_ms(moment)}" }
   out += "\n"
   add_findings(edit out, example.trace)
@@ -41,10 +43,14 @@ fn add_example(edit out: Text, title: Str, example: Example) {
   }
 }
 
-fn add_group(edit out: Text, group: Group) {
+fn add_group(edit out: Text, group: Group, versions: [(Version, Int)]) {
   out += "\n{group.count} x {wording.of_ending(group.signature.ending)}"
   if group.signature.activity is some(name) { out += " during {wording.label(name)}" }
   out += "\n"
+  if not versions.is_empty() {
+    out += "  firmware: {versions.map(((version, count)) => "{count} on {version}").join(", ")}\n"
+  }
+
   add_example(edit out, "first", group.first)
   if group.latest is some(latest) {
     add_example(edit out, "latest", latest)
@@ -78,7 +84,12 @@ pub fn render(seen: Snapshot) -> Text {
     out += "With no room for a group: {tally(cause => counted.ungrouped.get(cause) else 0)}\n"
   }
 
-  for group in counted.ranked_groups() { add_group(edit out, group) }
+  for release in counted.listed() {
+    causes = tally(cause => release.count_of(cause))
+    out += "Firmware {release.version}, last in run {release.last_run}: {causes}\n"
+  }
+
+  for group in counted.ranked_groups() { add_group(edit out, group, counted.versions_of(group)) }
   if seen.uncounted is some(uncounted) { add_uncounted(edit out, uncounted) }
   out
 }

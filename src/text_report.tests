@@ -53,3 +53,37 @@ test "a report says which runs there was no room for" {
   expect render(Snapshot { catalog: counted, uncounted: none })
     .starts_with("3 runs counted: 3 exited\nWith no room for a group: 1 exited\n")
 }
+
+fn with_versions() -> Snapshot {
+  var counted = Catalog.new(8)
+  counted.add(Signature { ending: :orderly }, Example { run: 1, firmware: "1.3" })
+  counted.add(Signature { ending: :exited(1) }, Example { run: 2, firmware: "1.2" })
+  counted.add(Signature { ending: :exited(1) }, Example { run: 3, firmware: "1.3" })
+  counted.add(Signature { ending: :not_started }, Example { run: 4 })
+  example = Example { run: 5, started_at: Moment.epoch(), firmware: "1.4" }
+  Snapshot { catalog: counted, uncounted: Uncounted { example, ending: none, later_starts: 0 } }
+}
+
+test "versions are in the order of their last runs, and zeros are left out" {
+  expect render(with_versions()) == """
+    4 runs counted: 1 orderly, 2 exited, 1 not started
+    Firmware 1.2, last in run 2: 1 exited
+    Firmware 1.3, last in run 3: 1 orderly, 1 exited
+
+    2 x exited with 1
+      firmware: 1 on 1.2, 1 on 1.3
+      first: run 2, firmware 1.2
+      latest: run 3, firmware 1.3
+
+    1 x couldn't be started
+      first: run 4
+
+    1 x orderly shutdown
+      firmware: 1 on 1.3
+      first: run 1, firmware 1.3
+
+    Not counted until the next start: still running
+      notes: run 5, firmware 1.4, started 1970-01-01T00:00:00.000Z
+
+    """
+}
