@@ -5,13 +5,14 @@
 import bytes { Bytes }
 import ./catalog { Capacity, Catalog, Example, Signature }
 import ./ending { Cause }
+import ./firmware { Version }
 import ./notes { Percent }
 import ./trace { Trace }
 
 // The kernel's name for one boot of the machine.
 pub type BootId = [u8; 16]
 
-pub data Launch { at: Moment, boot: BootId? }
+pub data Launch { at: Moment, boot: BootId?, firmware: Version? = none }
 
 pub type Ledger {
   pub readonly started: Size = 0,  // the number of the latest run
@@ -67,11 +68,13 @@ pub spec fn Ledger.is_fair(
   if example.run == @catalog.total + 1 and @launch is some(launch) {
     example.trace == slots
       and example.started_at == launch.at
+      and example.firmware == launch.firmware
       and ending.fits(signature.ending, slots, @rebooted, low_battery)
       and signature.blames_fairly(slots)
   } else {
     example.trace.notes.is_empty()
       and example.started_at is none
+      and example.firmware is none
       and signature.ending is :unknown(:interrupted_start)
       and signature.activity is none
   }
@@ -83,7 +86,8 @@ pub fn Ledger.examine(self, run: Size, slots: Trace, low_battery: Percent) -> (S
 
   if run == @oldest_uncounted() and @launch is some(launch) {
     how = ending.classify(slots, @rebooted, low_battery)
-    return (catalog.signature_of(how, slots), Example { run, started_at: launch.at, trace: slots })
+    example = Example { run, started_at: launch.at, firmware: launch.firmware, trace: slots }
+    return (catalog.signature_of(how, slots), example)
   }
 
   (Signature { ending: :unknown(:interrupted_start) }, Example { run })

@@ -48,3 +48,17 @@ test "a reboot isn't assumed without both boot ids, or carried over to the next 
   ledger.start(boot(3), low_reading())
   expect ledger.counts() == [(:unknown(:rebooted), 1), (:unknown(:no_evidence), 2)]
 }
+
+test "a run keeps its version past starts that die, and those have none" {
+  var ledger = Ledger.new(8)
+  ledger.announce(none)
+  ledger.settle(Trace {}, 5, Launch { at: Moment.epoch(), boot: none, firmware: "1.2" })
+  for _ in 0..3 { ledger.announce(none) }
+  ledger.settle(Trace {}, 5, Launch { at: Moment.epoch(), boot: none, firmware: "1.3" })
+
+  counted = ledger.catalog
+  expect ledger.counts() == [(:unknown(:no_evidence), 1), (:unknown(:interrupted_start), 2)]
+  expect counted.listed().map(it => (Text(it.version), it.count_of(:unknown))) == [("1.2", 1)]
+  expect counted.groups.map(group => counted.versions_of(group).size) == [1, 0]
+  expect counted.groups[1].first.firmware is none and counted.groups[1].latest?.firmware is none
+}

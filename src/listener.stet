@@ -3,6 +3,7 @@ import error
 import sockets
 import tasks
 import unix { SignalKind }
+import ./firmware { Version }
 import ./session { Session }
 
 type Stop = closed | grace_ran_out(SignalKind) | unreadable(LogLine)
@@ -52,8 +53,8 @@ fn keep_notes(take run: Session, signals: sockets.SignalQueue, grace: Duration) 
 }
 
 // Returns the exit code.
-pub fn record(path: Path, battery: Path?, grace: Duration) -> u8 {
+pub fn record(path: Path, version: Version?, battery: Path?, grace: Duration) -> u8 {
   sockets.receive_signals([:term, :int], signals => {
-    keep_notes(session.start(path, battery), signals, grace)
+    keep_notes(session.start(path, version, battery), signals, grace)
   })
 }

@@ -5,6 +5,7 @@ import io
 import system { Setting }
 import ./catalog { Capacity }
 import ./disk
+import ./firmware { Version }
 import ./json_report
 import ./listener
 import ./note_file { Settings }
@@ -36,6 +37,11 @@ type FileName = Text
   where it != "", "the path is empty",
     it != "-", "- isn't accepted in place of a file. For a file with that name, write ./-"
 
+// A version may begin with a dash, which a `cli.AnyText` only allows if it has no `where` itself.
+fn is_version_or_absent(word: cli.AnyText?) -> Bool {
+  if word is some(given) { firmware.is_version(given.text()) } else { true }
+}
+
 // Keeps notes of what a program is doing, and works out how each of its runs ended.
 type Action =
   | init(file: FileName, Init)  // reserve the space for a new note file
@@ -55,18 +61,30 @@ data Init {
 Init is cli.Cli { low_battery as "--low-battery PERCENT" }
 
 data Run {
-  battery: FileName?,     // a folder in /sys/class/power_supply to take readings from
-  grace: Duration = 90s,  // how long after SIGTERM or SIGINT a clean exit counts as orderly
+  battery: FileName?,      // a folder in /sys/class/power_supply to take readings from
+  grace: Duration = 90s,   // how long after SIGTERM or SIGINT a clean exit counts as orderly
+  firmware: cli.AnyText?,  // the version to count this run under
 }
+  where is_version_or_absent(firmware),
+    "--firmware takes 1 to 32 printable ASCII characters, without spaces"
 
-Run is cli.Cli { battery as "--battery FOLDER" }
+Run is cli.Cli {
+  battery as "--battery FOLDER"
+  firmware as "--firmware VERSION"
+}
 
 data Record {
-  battery: FileName?,     // a folder in /sys/class/power_supply to take readings from
-  grace: Duration = 10s,  // how long to read on after SIGTERM or SIGINT
+  battery: FileName?,      // a folder in /sys/class/power_supply to take readings from
+  grace: Duration = 10s,   // how long to read on after SIGTERM or SIGINT
+  firmware: cli.AnyText?,  // the version to count this run under
 }
+  where is_version_or_absent(firmware),
+    "--firmware takes 1 to 32 printable ASCII characters, without spaces"
 
-Record is cli.Cli { battery as "--battery FOLDER" }
+Record is cli.Cli {
+  battery as "--battery FOLDER"
+  firmware as "--firmware VERSION"
+}
 
 data Report {
   json: Bool,  // print one line of JSON
@@ -103,19 +121,21 @@ fn perform(action: Action, words: [Setting]) -> u8 {
     :run(file, program, arguments, options) => {
       command = exec.any_program(program, arguments)
       battery = options.battery.map(name => path_of(name, words))
-      supervisor.run(path_of(file, words), battery, options.grace, command)
+      version = options.firmware.map(word => Version(word.text()))
+      supervisor.run(path_of(file, words), version, battery, options.grace, command)
     }
     :record(file, options) => {
       battery = options.battery.map(name => path_of(name, words))
-      listener.record(path_of(file, words), battery, options.grace)
+      version = options.firmware.map(word => Version(word.text()))
+      listener.record(path_of(file, words), version, battery, options.grace)
     }
     :report(file, options) => report(path_of(file, words), options)
   }
 }
 
-fn is_unfinished(words: [Str]) -> Bool {
-  _ = cli.parse<Action>("lastwords", words) catch e { return e.reason is :too_few | :missing_value }
-  false
+fn objection_to(words: [Str]) -> cli.StopReason? {
+  _ = cli.parse<Action>("lastwords", words) catch e { return e.reason }
+  none
 }
 
 // All that follows the program's name is the program's. A `cli.Rest` can only follow a command's
@@ -123,8 +143,8 @@ fn is_unfinished(words: [Str]) -> Bool {
 fn parse(words: [Str]) -> Action {
   if words.first() == "run" {
     for at, word in words {
-      if word == "--" { break }
-      if is_unfinished(words[..at + 1]) { continue }
+      if word == "--" and objection_to(words[..at]) != :missing_value { break }
+      if objection_to(words[..at + 1]) is some(:too_few | :missing_value) { continue }
       return cli.parse<Action>("lastwords", words[..at + 1] + ["--"] + words[at + 1..])
     }
   }

@@ -1,4 +1,5 @@
 // These tests run the real main on a simulated machine.
+import codec
 import exec { Script, Scripts }
 import shlex
 import sim
@@ -328,7 +329,7 @@ test "run leaves its program's arguments alone" {
 
 const tricky_words: List<Text> = [
   "--", "--help", "-h", "--battery", "--grace", "--grace=1s", "--other", "-", "-3", "", "a b",
-  "run",
+  "run", "--firmware",
 ]
 
 type Picks = List<u8> where it.size <= 6
@@ -346,6 +347,9 @@ test "whatever comes after the program's name is the program's" (picks: Picks) {
       "run notes --grace=1s",
       "run notes --battery tracker --grace 1s",
       "run notes --grace 1s --",
+      "run notes --firmware tracker",
+      "run --firmware -- notes",
+      "run notes --firmware -- --",
     ]
 
     for start in starts {
@@ -490,5 +494,169 @@ test "the report agrees with a list of every run, and the file keeps its size" (
     expect headings().filter(line => line.contains(" x ")).sorted()
       == counts.map((group, count) => "{count} x {group}").sorted()
     expect read_file_bytes("notes")?.size == reserved
+  })
+}
+
+// Returns the report without its notes and times.
+fn outline() -> Text {
+  kept = report_text().lines().filter(line => not line.starts_with("    "))
+  kept.map(line => Text(line.cut_text(", started").0)).join("\n")
+}
+
+fn run_false(options: Str, code: u8 = 1) {
+  Exec.register("false", Script { code })
+  expect run_command("run notes {options} false").exit_code == code
+}
+
+fn run_three_releases() {
+  for version in ["1.2", "1.2", "1.3"] { run_false("--firmware {version}") }
+  for version in ["1.3", "1.4"] {
+    expect run_command("record notes --firmware {version}", input: "shutdown\n") == CommandResult {}
+  }
+}
+
+test "a run is counted under the version that its own start was given" {
+  with_note_file(() => {
+    run_three_releases()
+    expect outline() == """
+      4 runs counted: 1 orderly, 3 exited
+      Firmware 1.2, last in run 2: 2 exited
+      Firmware 1.3, last in run 4: 1 orderly, 1 exited
+
+      3 x exited with 1
+        firmware: 2 on 1.2, 1 on 1.3
+        first: run 1, firmware 1.2
+        latest: run 3, firmware 1.3
+
+      1 x orderly shutdown
+        firmware: 1 on 1.3
+        first: run 4, firmware 1.3
+
+      Not counted until the next start: orderly shutdown
+        notes: run 5, firmware 1.4
+      """
+  })
+}
+
+test "four versions are listed, and examples keep the others" {
+  with_note_file(() => {
+    for version in "A B A C D E B".words() { run_false("--firmware {version}") }
+    run_false("")
+    run_false("--firmware F")
+    expect outline() == """
+      8 runs counted: 8 exited
+      Firmware C, last in run 4: 1 exited
+      Firmware D, last in run 5: 1 exited
+      Firmware E, last in run 6: 1 exited
+      Firmware B, last in run 7: 1 exited
+
+      8 x exited with 1
+        firmware: 1 on C, 1 on D, 1 on E, 1 on B
+        first: run 1, firmware A
+        latest: run 8
+
+      Not counted until the next start: exited with 1
+        notes: run 9, firmware F
+      """
+  })
+}
+
+test "a wrong version exits with 2, and isn't a run" {
+  with_note_file(() => {
+    before = read_file_bytes("notes")
+    option = "--firmware {shlex.join([each("", "1 2", "é", "1\n", "1".repeat(33))])}"
+    refused = run_command(each("run notes {option} echo ran", "record notes {option}"))
+    expect refused.exit_code == 2 and refused.stderr.contains("--firmware")
+    expect read_file_bytes("notes") == before and Exec.calls.is_empty()
+  })
+}
+
+test "any other is taken as it is" {
+  with_note_file(() => {
+    version = each("1".repeat(32), "-rc1", "--", "--help", "a=b")
+    run_false(each("--firmware {version}", "--firmware={version}"))
+    expect outline().ends_with("notes: run 1, firmware {version}")
+  })
+}
+
+test "whatever fails in a start, no run is put down to another's version" {
+  with_note_file(() => {
+    run_false("--firmware old")
+    _ = simulate(() => run_command("record notes --firmware new", input: "shutdown\n"))
+    _ = run_command("record notes --firmware newest")
+    found = outline()
+    expect found.contains("Firmware old, last in run 1: 1 ") and found.count("firmware old") == 1
+    expect found.contains("first: run 1, firmware old") and not found.contains("Firmware newest")
+
+    is_interrupted = found.contains("while examining")
+    has_new = found.starts_with("2 runs") and not is_interrupted
+    expect found.contains("Firmware new, last in run 2: 1 ") == has_new
+    expect found.contains("run 2, firmware new\n") == has_new
+  })
+}
+
+// The release before versions wrote these bytes at these places, and zeros everywhere else.
+const earlier_file: List<(Int, List<Text>)> = [
+  (0, ["6c617374776f72647320310a4c8384330a00000083c656cec4d8f4050810"]),
+  (4096, ["7625959422000000840764a79d36cb72f30584af2ead42766b1eaac14ae24473796e6319fd0700e0"]),
+  (4224, ["ba341e7a1e000000840764a79d36cb72f30584af2ead42766b1eaac1e5d20b19ce0801e00001"]),
+  (
+    8192,
+    [
+      "6bd4c7b1ea000000140000000000000084d591dec9c7dbeef8e082ad4241711e4b1ca612a0640650e779d9e7",
+      "c46b44c696d86042232b58b005845e3e06642d9691a562c042f001a2053603c636c090d1d745e48307648c77",
+      "93f4021e86f4a512a0640683388b36cb4bdd0000a104af2ead42766b1eaac142f00119570600e082c541c570",
+      "c142f001e08307648c7793f4011ea4e2a512a0640683388b36cb4bdd0000a104af2ead42766b1eaac142f001",
+      "194c0900e00202e082c541c570c142f002e08307648c7793f4031e7e01a612a0640683388b36cb4bdd0000a1",
+      "04af2ead42766b1eaac142f00219050500e003010408",
+    ],
+  ),
+  (
+    24576,
+    [
+      "73b04f42ea000000150000000000000084d591dec9c7dbeef8e082ad4241711e4b1ca612a0640650e779d9e7",
+      "c46b44c696d86042232b58b005845e3e06642d9691a562c042f001a2053603c636c090d1d745e48307648c77",
+      "93f4021e86f4a512a0640683388b36cb4bdd0000a104af2ead42766b1eaac142f00119570600e082c541c570",
+      "c142f001e08307648c7793f4011ea4e2a512a0640683388b36cb4bdd0000a104af2ead42766b1eaac142f001",
+      "194c0900e00202e082c541c570c142f002e08307648c7793f4031e7e01a612a0640683388b36cb4bdd0000a1",
+      "04af2ead42766b1eaac142f00219050500e003010408",
+    ],
+  ),
+]
+
+fn write_earlier_file() {
+  var contents = List.filled(40_960, u8(0))
+  for (at, lines) in earlier_file {
+    part = codec.from_hex(lines.join("")) else panic("it's hex")
+    contents[at..at + part.size].copy_from(part)
+  }
+
+  write_file("notes", contents)
+}
+
+test "an earlier release's file gets versions in place, and keeps all that it had" {
+  with_note_file(() => {
+    write_earlier_file()
+    for _ in 0..2 { run_false("--firmware 2.0") }
+    expect read_file_bytes("notes")?.size == 40_960
+    expect outline() == """
+      6 runs counted: 1 crashed, 5 exited
+      With no room for a group: 1 exited
+      Firmware 2.0, last in run 6: 1 exited
+
+      3 x exited with 1
+        firmware: 1 on 2.0
+        first: run 1
+        latest: run 6, firmware 2.0
+
+      1 x exited with 2
+        first: run 3
+
+      1 x crashed with SIGSEGV during sync
+        first: run 5
+
+      Not counted until the next start: exited with 1
+        notes: run 7, firmware 2.0
+      """
   })
 }

@@ -64,7 +64,7 @@ test "the largest group fits in an example's space" {
 fn largest_rest() -> Int {
   var state = Ledger.new(256)
   state.announce(none)
-  state.settle(Trace {}, 5, Launch { at: far_future, boot: [0xff; 16] })
+  state.settle(Trace {}, 5, Launch { at: far_future, boot: [0xff; 16], firmware: longest_version })
   state.announce([0; 16])
 
   // Its two counters may grow by 8 bytes each, and each cause may get a name and a count.

@@ -3,6 +3,7 @@ import bytes
 import error
 import io
 import ./disk
+import ./firmware { Version }
 import ./frame
 import ./ledger { Launch, Ledger }
 import ./machine
@@ -51,7 +52,7 @@ fn write_all_slots(file: io.File, run: Size, written: Ring) {
 }
 
 // Counts the runs that have ended, and then reuses the slots.
-pub fn start(path: Path) -> Recorder {
+pub fn start(path: Path, version: Version? = none) -> Recorder {
   claim Ledger.announce.calls.size <= 1 and Ledger.settle.calls.size <= 1  // One start is one run.
 
   // The slots aren't examined until this start is on record, in case that's what kills it.
@@ -76,6 +77,7 @@ pub fn start(path: Path) -> Recorder {
       and evidence == found
       and last machine.boot_id returned current
       and launch.boot == current
+      and launch.firmware == version
   }
 
   // What's saved, and then examined, is the ledger as the latest of those two steps left it.
@@ -124,7 +126,7 @@ pub fn start(path: Path) -> Recorder {
   }
 
   began = machine.time_since_boot()
-  launch = Launch { at: Clock.now(), boot: machine.boot_id() }
+  launch = Launch { at: Clock.now(), boot: machine.boot_id(), firmware: version }
   lock = io.open_to_write(path, create: false)
   lock_byte(lock, 0)
   contents = note_file.load(lock)

@@ -1,5 +1,6 @@
 // The part of a run that's the same wherever its lines come from.
 import ./ending
+import ./firmware { Version }
 import ./gauge { Gauge }
 import ./machine
 import ./notes { Event, Parser }
@@ -18,9 +19,9 @@ pub type Session {
   reading_expires: Duration? = none,  // as a time since boot
 }
 
-pub fn start(path: Path, battery: Path?) -> Session {
+pub fn start(path: Path, version: Version?, battery: Path?) -> Session {
   Session {
-    recorder: recorder.start(path),
+    recorder: recorder.start(path, version),
     parser: Parser.new(),
     gauge: battery.map(folder => Gauge.new(folder)),
     next_check: Clock.monotonic(),

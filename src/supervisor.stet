@@ -7,6 +7,7 @@ import sockets
 import tasks
 import unix { SignalKind }
 import ./ending
+import ./firmware { Version }
 import ./machine
 import ./notes { Event }
 import ./session { Session }
@@ -138,10 +139,10 @@ fn finish(edit run: Session, take last_words: List<Event>) {
 
 // Returns the program's exit code. As in a shell, that's 127 if it's missing, and 126 if it can't
 // be run for another reason.
-pub fn run(path: Path, battery: Path?, grace: Duration, command: Command) -> u8 {
+pub fn run(path: Path, version: Version?, battery: Path?, grace: Duration, command: Command) -> u8 {
   sockets.receive_signals(forwarded, signals => {
     :ok(pipe, notes_end) = Exec.pipe() else fail error.other("a pipe can't be made")
-    var current = session.start(path, battery)
+    var current = session.start(path, version, battery)
     (exit_code, reason): (u8, LogLine) = match spawn(command, notes_end) {
       :started(child) => {
         var supervisor = Supervisor { run: current, child, grace }

@@ -17,7 +17,7 @@ fn keeper_main() -> u8 {
     :ok(pipe, notes_end) = Exec.pipe() else panic("no pipe")
     _ = Net.write(notes_end, io.read("lines"))
     :started(child) = spawn(exec.any_program("tracker"), notes_end) else panic("no child")
-    var supervisor = Supervisor { run: session.start("notes", none), child, grace }
+    var supervisor = Supervisor { run: session.start("notes", none, none), child, grace }
     supervisor.supervise(pipe, signals)
   }) catch e {
     panic("{e}")
