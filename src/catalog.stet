@@ -34,10 +34,12 @@ pub type Catalog {
   pub readonly total: Size = 0,
   pub readonly groups: List<Group> = [],
   pub readonly ungrouped: Map<Cause, Size> = Map(),  // These runs found no room for their group.
+  pub readonly retired: Map<Cause, Size> = Map(),  // These runs' groups have been removed.
   releases: List<Release> = [],  // Each keeps its position for as long as it's listed.
 }
   // Each run is counted in exactly one place.
-  claim @total == @groups.sum(group => group.count) + @ungrouped.values().sum()
+  claim @total
+    == @groups.sum(group => group.count) + @ungrouped.values().sum() + @retired.values().sum()
   // The examples fit in their space.
   claim @groups.size + @groups.count(group => group.latest is not none) <= @capacity
   // There's still a place for each cause that has no group yet.
@@ -92,9 +94,12 @@ pub spec fn Catalog.runs_in_group(self, signature: Signature) -> Int {
 
 pub spec fn Catalog.runs_without_group(self, cause: Cause) -> Int { @ungrouped.get(cause) else 0 }
 
+pub spec fn Catalog.runs_retired(self, cause: Cause) -> Int { @retired.get(cause) else 0 }
+
 pub spec fn Catalog.runs_with_cause(self, cause: Cause) -> Int {
   @groups.sum(group => if group.signature.ending.cause() == cause { group.count } else { 0 })
     + @runs_without_group(cause)
+    + @runs_retired(cause)
 }
 
 // Whether the run is kept as an example of a group with this signature.
@@ -119,7 +124,7 @@ pub fn Catalog.count_of(self, cause: Cause) -> Int {
   claim result == @runs_with_cause(cause)
 
   grouped = @groups.filter(group => group.signature.ending.cause() == cause)
-  grouped.sum(group => group.count) + (@ungrouped.get(cause) else 0)
+  grouped.sum(group => group.count) + (@ungrouped.get(cause) else 0) + (@retired.get(cause) else 0)
 }
 
 // Returns the groups with the commonest first, and the orderly shutdowns last.
@@ -277,4 +282,24 @@ pub fn Catalog.add(edit self, signature: Signature, take example: Example) {
 
   @total += 1
   if own_version is some(version) { @count_version(signature, version) }
+}
+
+// Removes each group whose last run is at most `through`, and returns how many there were.
+pub fn Catalog.retire(edit self, through: Int) -> Int {
+  // Just those groups go. The others stay whole, and the versions and ungrouped runs as they were.
+  claim @groups == (old @groups).filter(group => group.last_run > through)
+  claim result == old @groups.size - @groups.size
+  claim identical(self, Catalog { ..old self, groups: @groups, retired: @retired })
+
+  // Their runs are tallied as retired, under their own causes.
+  claim every cause: Cause { @runs_with_cause(cause) == (old self).runs_with_cause(cause) }
+
+  before = @groups.size
+  for group in @groups {
+    if group.last_run > through { continue }
+    @retired.get_or_insert(group.signature.ending.cause(), 0) += group.count
+  }
+
+  @groups.retain(group => group.last_run > through)
+  before - @groups.size
 }

@@ -154,3 +154,77 @@ test "each version's counts agree with a list of every run" (runs: List<(Kind, J
   expect_versions(catalog, history)
   expect catalog.summary() == unversioned.summary()
 }
+
+test "retiring frees places, and still holds one for each cause that has no group" {
+  var catalog = Catalog.new(8)
+  catalog.see(Signature { ending: :orderly })
+  for job in ["a", "b", "c", "b"] { catalog.see(crash_in(job)) }
+  expect catalog.retire(4) == 2
+  expect catalog.summary() == [(2, 3, 5)]
+
+  for job in ["a", "c"] { catalog.see(crash_in(job)) }
+  catalog.see(Signature { ending: :orderly })
+  expect catalog.summary() == [(2, 3, 5), (1, 6, none), (1, 8, none)]
+  expect catalog.ungrouped.get(:crashed) == 2 and catalog.count_of(:crashed) == 6
+  expect catalog.retired.get(:crashed) == 1 and catalog.retired.get(:orderly) == 1
+}
+
+type Step = run(Kind, Job, Build?) | retire(runs_ago: u8)
+type Fate = grouped | ungrouped | retired
+
+// Where a new run goes, given where the earlier ones are.
+fn fate_of(signature: Signature, history: [Run], fates: [Fate], capacity: Int) -> Fate {
+  var kinds = [signature].map(it => it)
+  for at, run in history {
+    if fates[at] is :grouped { _ = kinds.push_unique(run.signature) }
+  }
+
+  held = Cause.all.count(cause => kinds.all(kind => kind.ending.cause() != cause))
+  if kinds.size + held <= capacity { :grouped } else { :ungrouped }
+}
+
+fn expect_fates(catalog: Catalog, history: [Run], fates: [Fate]) {
+  runs = List.filled_by(history.size, at => at)
+  for group in catalog.groups {
+    own = runs.filter(at => fates[at] is :grouped and history[at].signature == group.signature)
+    expect own.size == group.count
+    expect own.first() == group.first.run - 1 and own.last() == group.last_run - 1
+  }
+
+  for cause in Cause.all {
+    own = runs.filter(at => history[at].signature.ending.cause() == cause)
+    expect catalog.count_of(cause) == own.size
+    expect (catalog.ungrouped.get(cause) else 0) == own.count(at => fates[at] is :ungrouped)
+    expect (catalog.retired.get(cause) else 0) == own.count(at => fates[at] is :retired)
+  }
+}
+
+test "runs and retirements agree with a list of every run" (steps: List<Step>) {
+  var catalog = Catalog.new(9), history = List<Run>(), fates = List<Fate>()
+  for step in steps {
+    match step {
+      :run(kind, job, build) => {
+        signature = Signature { ending: kind.ending, activity: job.name }
+        catalog.see(signature, build.map(it => Version(it.name)))
+        fates.push(fate_of(signature, history, fates, 9))
+        history.push(Run { signature, build })
+      }
+      :retire(runs_ago) => {
+        through = max(history.size - runs_ago % 16, 0)
+        var gone = List<Signature>()
+        for at, run in history {
+          if fates[at] is :grouped and history[through..].all(it => it.signature != run.signature) {
+            fates[at] = :retired
+            _ = gone.push_unique(run.signature)
+          }
+        }
+
+        expect catalog.retire(through) == gone.size
+      }
+    }
+
+    expect_fates(catalog, history, fates)
+  }
+
+  expect_versions(catalog, history)
+}

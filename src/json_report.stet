@@ -12,6 +12,7 @@ data Report is Json {
   causes: Map<Text, Int>,
   groups: List<GroupView>,
   ungrouped: Map<Text, Int>,
+  retired: Map<Text, Int>?,
   firmware: List<ReleaseView>?,
   uncounted: UncountedView?,
 }
@@ -156,12 +157,14 @@ fn release_view(release: Release) -> ReleaseView {
 // Returns one line, so that the reports of many devices can go in one file.
 pub fn render(seen: Snapshot) -> Text {
   counted = seen.catalog
+  retired = tally(cause => counted.retired.get(cause) else 0)
   releases = counted.listed().map(release_view)
   report = Report {
     runs: counted.total,
     causes: tally(cause => counted.count_of(cause)),
     groups: counted.ranked_groups().map(group => group_view(group, counted.versions_of(group))),
     ungrouped: tally(cause => counted.ungrouped.get(cause) else 0),
+    retired: if retired.is_empty() { none } else { retired },
     firmware: if releases.is_empty() { none } else { releases },
     uncounted: seen.uncounted.map(uncounted_view),
   }

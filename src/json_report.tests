@@ -125,3 +125,14 @@ test "versions are exported in the order of their last runs, and left out where 
   expect render(Snapshot { catalog: counted, uncounted }).replace(no_notes, "")
     == "{expected.join("")}\n"
 }
+
+test "retired runs are exported as ungrouped ones are" {
+  var counted = Catalog.new(8)
+  for run in 1..=3 {
+    counted.add(Signature { ending: :exited(u8(run)) }, Example { run })
+  }
+
+  expect counted.retire(3) == 2
+  expect render(Snapshot { catalog: counted, uncounted: none }).trim()
+    == `{"runs":3,"causes":{"exited":3},"groups":[],"ungrouped":{"exited":1},"retired":{"exited":2}}`
+}

@@ -19,8 +19,8 @@ const magic = "lastwords 1\n"
 pub const slots_offset = block_bytes
 
 // These set the size of every file, so they can't change. Together they bound the ledger's
-// encoding, in which the listed versions use what the examples leave over. A test fills the largest
-// one that the types allow.
+// encoding, in which the retired runs and the listed versions use what the examples leave over. A
+// test fills the largest one that the types allow.
 const max_note_bytes = notes.max_label_bytes + 32
 const max_example_overhead = 256
 const max_ledger_overhead = 256

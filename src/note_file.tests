@@ -60,7 +60,7 @@ test "the largest group fits in an example's space" {
   expect bytes.encode(Encoded { group }).size <= slot_count * max_note_bytes + max_example_overhead
 }
 
-// The size of a ledger with no groups and no listed versions.
+// The size of a ledger with no groups, retired runs or listed versions.
 fn largest_rest() -> Int {
   var state = Ledger.new(256)
   state.announce(none)
@@ -73,13 +73,14 @@ fn largest_rest() -> Int {
 
 test "the rest of the ledger fits in its space" { expect largest_rest() <= max_ledger_overhead }
 
-data Lists is Bytes { groups: List<Group>, releases: List<Release> }
+data Lists is Bytes { groups: List<Group>, retired: Map<Cause, Size>, releases: List<Release> }
 
-test "the listed versions fit in what the largest groups leave over" {
+test "the retired runs and the listed versions fit in what the largest groups leave over" {
   (slot_count, examples) = (each(16, 17, 24, 255, 256), each(8, 9, 24, 256))
   release = Release { version: longest_version, last_run: huge, causes: [huge; 7] }
   lists = Lists {
     groups: List.filled(examples, largest_group(slot_count)),
+    retired: Map.of(Cause.all, cause => (cause, huge)),
     releases: List.filled(firmware.max_listed, release),
   }
 

@@ -84,6 +84,10 @@ pub fn render(seen: Snapshot) -> Text {
     out += "With no room for a group: {tally(cause => counted.ungrouped.get(cause) else 0)}\n"
   }
 
+  if not counted.retired.is_empty() {
+    out += "Retired: {tally(cause => counted.retired.get(cause) else 0)}\n"
+  }
+
   for release in counted.listed() {
     causes = tally(cause => release.count_of(cause))
     out += "Firmware {release.version}, last in run {release.last_run}: {causes}\n"

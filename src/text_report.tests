@@ -87,3 +87,19 @@ test "versions are in the order of their last runs, and zeros are left out" {
 
     """
 }
+
+test "retired runs come after those with no room, and before the versions" {
+  var counted = Catalog.new(8)
+  for run in 1..=3 {
+    counted.add(Signature { ending: :exited(u8(run)) }, Example { run, firmware: "2.0" })
+  }
+
+  expect counted.retire(3) == 2
+  expect render(Snapshot { catalog: counted, uncounted: none }) == """
+    3 runs counted: 3 exited
+    With no room for a group: 1 exited
+    Retired: 2 exited
+    Firmware 2.0, last in run 3: 3 exited
+
+    """
+}
