@@ -164,3 +164,12 @@ pub fn Ledger.settle(edit self, slots: Trace, low_battery: Percent, launch: Laun
 
   self = Ledger { started: @started, catalog: counted, launch }
 }
+
+// Returns how many groups it removed.
+pub fn Ledger.retire(edit self, through: Int) -> Int {
+  // It isn't a run, and leaves all that's known of the uncounted ones alone.
+  claim identical(self, Ledger { ..old self, catalog: @catalog })
+    and @catalog.total == old @catalog.total
+
+  @catalog.retire(through)
+}

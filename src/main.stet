@@ -1,5 +1,6 @@
 // The command line of lastwords.
 import cli
+import error
 import exec
 import io
 import system { Setting }
@@ -28,7 +29,13 @@ claim never uses files except [
   exec.start,
 ]
 
-claim never uses disk.overwrite except [recorder.start, Recorder.note, Recorder.catch_up]
+claim never uses disk.overwrite except [
+  recorder.start,
+  recorder.retire,
+  Recorder.note,
+  Recorder.catch_up,
+]
+
 claim before io.open_to_write(create: may_create) { not may_create }
 
 // A `cli.File` needs `cli.read`, which can't stop at the name of `run`'s program. Nor can it be
@@ -36,6 +43,9 @@ claim before io.open_to_write(create: may_create) { not may_create }
 type FileName = Text
   where it != "", "the path is empty",
     it != "-", "- isn't accepted in place of a file. For a file with that name, write ./-"
+
+type Digits = Text
+  where it != "" and it.bytes.all(byte => byte.is_digit()), "it has to be a whole number from 0"
 
 // A version may begin with a dash, which a `cli.AnyText` only allows if it has no `where` itself.
 fn is_version_or_absent(word: cli.AnyText?) -> Bool {
@@ -47,8 +57,9 @@ type Action =
   | init(file: FileName, Init)  // reserve the space for a new note file
   // start a run of a program that writes its notes to descriptor 3
   | run(file: FileName, program: Text, arguments: List<Text>, Run)
-  | record(file: FileName, Record)  // start a run, and keep the notes on standard input
-  | report(file: FileName, Report)  // print the counts and the examples
+  | record(file: FileName, Record)       // start a run, and keep the notes on standard input
+  | report(file: FileName, Report)       // print the counts and the examples
+  | retire(file: FileName, run: Digits)  // remove the groups whose last run is at most RUN
 
 Action is cli.Cli
 
@@ -108,6 +119,13 @@ fn report(path: Path, options: Report) -> u8 {
   0
 }
 
+fn retire(path: Path, run: Digits) -> u8 {
+  through = run.to_int() else fail error.other("RUN is past the last counted run of any file")
+  removed = recorder.retire(path, through)
+  Console.print("retired {removed.with_noun("group", "groups")}")
+  0
+}
+
 // Only the argument itself can be made into a path, and not the parser's copy of it.
 fn path_of(name: FileName, words: [Setting]) -> Path {
   candidates = words + words.filter_map(word => word.after_prefix("--battery="))
@@ -130,6 +148,7 @@ fn perform(action: Action, words: [Setting]) -> u8 {
       listener.record(path_of(file, words), version, battery, options.grace)
     }
     :report(file, options) => report(path_of(file, words), options)
+    :retire(file, run) => retire(path_of(file, words), run)
   }
 }
 

@@ -1,7 +1,8 @@
-// Starts a run in a note file, and makes each of its notes durable.
+// Makes each change to a note file durable: the start of a run, its notes, and retiring groups.
 import bytes
 import error
 import io
+import tasks
 import ./disk
 import ./firmware { Version }
 import ./frame
@@ -33,6 +34,25 @@ fn lock_byte(file: io.File, offset: Size) {
     :failed(:busy) => fail error.other("{file.name}: another keeper is using it")
     :failed(reason) => fail file.error(reason)
   }
+}
+
+// Whoever changes the counts holds this byte, which is past any run's, from the load to the last
+// save.
+const turn_byte = 1 << 60
+const turn_poll_interval = 2ms
+
+fn wait_for_turn(file: io.File) {
+  loop {
+    match Disk.lock(file.handle, turn_byte, 1, :exclusive) {
+      :done => return
+      :failed(:busy) => if tasks.sleep(turn_poll_interval) is not :woke { fail file.error(:busy) }
+      :failed(reason) => fail file.error(reason)
+    }
+  }
+}
+
+fn end_turn(file: io.File) {
+  if Disk.lock(file.handle, turn_byte, 1, :unlock) is :failed(reason) { fail file.error(reason) }
 }
 
 fn save(take copies: Mirror, file: io.File, state: Ledger) -> Mirror {
@@ -129,6 +149,7 @@ pub fn start(path: Path, version: Version? = none) -> Recorder {
   launch = Launch { at: Clock.now(), boot: machine.boot_id(), firmware: version }
   lock = io.open_to_write(path, create: false)
   lock_byte(lock, 0)
+  wait_for_turn(lock)
   contents = note_file.load(lock)
   settings = contents.settings
   var state = take contents.ledger
@@ -139,11 +160,32 @@ pub fn start(path: Path, version: Version? = none) -> Recorder {
 
   state.settle(note_file.read_slots(lock, settings, state), settings.low_battery, launch)
   _ = save(copies, lock, state)
+  end_turn(lock)
 
   empty = Ring.new(settings.slots)
   file = reopen(path, lock)
   write_all_slots(file, state.started, empty)
   Recorder { path, lock, file, run: state.started, began, ring: empty }
+}
+
+// Removes each group whose last run is at most `through`, and returns how many there were. Closing
+// the file ends its turn.
+pub fn retire(path: Path, through: Int) -> Int {
+  file = io.open_to_write(path, create: false)
+  wait_for_turn(file)
+  contents = note_file.load(file)
+  var state = take contents.ledger
+  if through > state.catalog.total {
+    fail error.other(
+      "{file.name}: RUN is past the last counted run, which is {state.catalog.total}"
+    )
+  }
+
+  // This saves even if no group goes. What it has read may be from a `retire` that was never
+  // synced.
+  removed = state.retire(through)
+  _ = save(contents.copies, file, state)
+  removed
 }
 
 fn reopen(path: Path, lock: io.File) -> io.File {
