@@ -119,6 +119,58 @@ pub spec fn Catalog.has_room_for(self, signature: Signature) -> Bool {
   @groups.size + waiting < @capacity or any group in @groups { group.signature == signature }
 }
 
+pub spec fn Catalog.is_listed(self, version: Str) -> Bool {
+  any release in @releases { release.version == version }
+}
+
+spec fn Catalog.release_of(self, version: Str) -> Release? {
+  @releases.first_where(release => release.version == version)
+}
+
+pub spec fn Catalog.runs_on(self, version: Str, cause: Cause) -> Int {
+  @release_of(version)?.count_of(cause) else 0
+}
+
+// Whether the versions are as they were, but for one more run under its `own` version, if it has
+// one.
+pub spec fn Catalog.credits(
+  self,
+  was: Catalog,
+  run: Int,
+  signature: Signature,
+  own: Version?,
+) -> Bool {
+  is_new = own is some(version) and not was.is_listed(version)
+  @releases.size == min(was.releases.size + Int(is_new), 4) and every version: Version {
+    is_own = own == version
+    if @release_of(version) is some(release) {
+      (if is_own { release.last_run == run } else { was.release_of(version) == release })
+        and (every cause: Cause {
+          release.count_of(cause)
+            == was.runs_on(version, cause) + Int(is_own and cause == signature.ending.cause())
+        })
+        and every at, group in @groups {
+          @count_on(group, version)
+            == (if at < was.groups.size { was.count_on(was.groups[at], version) } else { 0 })
+              + Int(is_own and group.signature == signature)
+        }
+    } else {
+      // A version only leaves the list for a fifth, and only if its last run is the oldest.
+      not is_own
+        and if was.release_of(version) is some(dropped) {
+          is_new
+            and was.releases.size == 4
+            and was.releases.all(it => dropped.last_run <= it.last_run)
+        } else {
+          true
+        }
+    }
+  }
+}
+
+// Whether a group is as it was, apart from its counts by version.
+spec fn Group.is_as(self, was: Group) -> Bool { self == Group { ..was, by_release: @by_release } }
+
 // Returns how many runs ended for this cause, with or without a group.
 pub fn Catalog.count_of(self, cause: Cause) -> Int {
   claim result == @runs_with_cause(cause)
@@ -171,29 +223,65 @@ fn drop_second_example(edit groups: List<Group>) {
   groups[position].latest = none
 }
 
+// Whether only the groups' counts by version differ.
+spec fn are_as(groups: [Group], were: [Group]) -> Bool {
+  groups.size == were.size and every at, was in were { groups[at].is_as(was) }
+}
+
+proof fn totals_stay(groups: [Group], were: [Group]) {
+  require are_as(groups, were)
+  claim groups.sum(group => group.count) == were.sum(group => group.count)
+  claim groups.count(group => group.latest is not none)
+    == were.count(group => group.latest is not none)
+  claim every kind: Signature {
+    groups.sum(group => if group.signature == kind { group.count } else { 0 })
+      == were.sum(group => if group.signature == kind { group.count } else { 0 })
+  }
+
+  claim every cause: Cause {
+    groups.sum(group => if group.signature.ending.cause() == cause { group.count } else { 0 })
+      == were.sum(group => if group.signature.ending.cause() == cause { group.count } else { 0 })
+  }
+
+  if groups.size > 0 {
+    totals_stay(groups[..groups.size - 1], were[..were.size - 1])
+  }
+}
+
 // Lists a version with no counts, in place of the one whose last run is oldest if there's no room.
 // Returns its position.
 fn Catalog.list(edit self, version: Version, run: Size) -> Int {
+  proved require not @is_listed(version)
+
   release = Release { version, last_run: run }
-  if @releases.size < max_listed {
+  var position = @releases.size
+  if position < max_listed {
     @releases.push(release)
-    return @releases.size - 1
+  } else {
+    position = @releases.find_min_by(each => each.last_run) else panic("a full list has versions")
+    @releases[position] = release
   }
 
-  position = @releases.find_min_by(each => each.last_run) else panic("a full list has versions")
-  @releases[position] = release
   for edit group in @groups { group.by_release[position] = 0 }
   position
 }
 
 // Puts a run that has just been counted down to its version.
 fn Catalog.count_version(edit self, signature: Signature, version: Version) {
+  claim @credits(old self, @total, signature, version)
+  claim identical(self, Catalog { ..old self, groups: @groups, releases: @releases })
+  claim are_as(@groups, old @groups) and @example_count() == old @example_count()
+  claim every kind: Signature { @runs_in_group(kind) == (old self).runs_in_group(kind) }
+  claim every cause: Cause { @runs_with_cause(cause) == (old self).runs_with_cause(cause) }
+
   position = @position_of(version) else @list(version, @total)
   @releases[position].last_run = @total
   @releases[position].causes[Int(signature.ending.cause())] += 1
-  if edit @groups.first_where(each => each.signature == signature) is some(group) {
-    group.by_release[position] += 1
+  for edit group in @groups {
+    if group.signature == signature { group.by_release[position] += 1 }
   }
+
+  proof totals_stay(@groups, old @groups)
 }
 
 // Counts the next run. Runs are numbered from 1, and come in order.
@@ -234,7 +322,7 @@ pub fn Catalog.add(edit self, signature: Signature, take example: Example) {
   // A second example only gives way to a newer one, or to a new group that needs its place.
   claim @example_count() >= old @example_count()
   claim if old @example_count() < @capacity {
-    every at, was in old @groups { was.signature == signature or @groups[at] == was }
+    every at, was in old @groups { was.signature == signature or @groups[at].is_as(was) }
   }
 
   // No group is ever dropped or loses its first example, and no other group's count changes.
@@ -246,7 +334,7 @@ pub fn Catalog.add(edit self, signature: Signature, take example: Example) {
 
   // A repeat of a known incident takes nothing at all from the other groups.
   claim if (old @groups).any(group => group.signature == signature) {
-    every at, was in old @groups { was.signature == signature or @groups[at] == was }
+    every at, was in old @groups { was.signature == signature or @groups[at].is_as(was) }
   }
 
   // The first run of each cause gets a group, whatever came before it.
@@ -265,6 +353,9 @@ pub fn Catalog.add(edit self, signature: Signature, take example: Example) {
     }
   }
 
+  // The run is put down to its own version, and to no other.
+  claim @credits(old self, @total, signature, old example.firmware)
+
   own_version = copy example.firmware
   is_full = @example_count() == @capacity
   cause = signature.ending.cause()
@@ -281,7 +372,39 @@ pub fn Catalog.add(edit self, signature: Signature, take example: Example) {
   }
 
   @total += 1
+  prove every other: Signature {
+    @runs_in_group(other)
+      == (old self).runs_in_group(other)
+        + Int(other == signature and (old self).has_room_for(signature))
+  }
+
+  prove every kind: Cause {
+    @runs_with_cause(kind) == (old self).runs_with_cause(kind) + Int(kind == cause)
+  }
+
+  prove every kind: Cause {
+    @runs_without_group(kind)
+      == (old self).runs_without_group(kind)
+        + Int(kind == cause and not (old self).has_room_for(signature))
+  }
+
+  prove @example_count() >= old @example_count()
   if own_version is some(version) { @count_version(signature, version) }
+}
+
+// Each cause takes a place for each of its groups, or one that's held if it has none.
+proof fn places_by_cause(groups: [Group]) {
+  claim groups.size + Cause.all.count(cause => not has_group_for(groups, cause)) == Cause.all.sum(
+    cause => max(groups.count(group => group.signature.ending.cause() == cause), 1)
+  )
+
+  prove every cause: Cause {
+    has_group_for(groups, cause)
+      == (groups.count(group => group.signature.ending.cause() == cause) > 0)
+  }
+
+  prove groups.size
+    == Cause.all.sum(cause => groups.count(group => group.signature.ending.cause() == cause))
 }
 
 // Removes each group whose last run is at most `through`, and returns how many there were.
@@ -294,12 +417,49 @@ pub fn Catalog.retire(edit self, through: Int) -> Int {
   // Their runs are tallied as retired, under their own causes.
   claim every cause: Cause { @runs_with_cause(cause) == (old self).runs_with_cause(cause) }
 
+  // Nothing is dropped that an export of the first `through` runs didn't have.
+  claim every was in old @groups { was.last_run <= through or @groups.has(was) }
+
   before = @groups.size
-  for group in @groups {
+  for at, group in @groups {
+    invariant @retired.values().sum()
+      == (old @retired).values().sum()
+        + @groups[..at].sum(it => if it.last_run > through { 0 } else { it.count })
+    invariant every cause: Cause {
+      @runs_retired(cause)
+        == (old self).runs_retired(cause)
+          + @groups[..at].sum(
+            it => if it.last_run <= through and it.signature.ending.cause() == cause {
+              it.count
+            } else {
+              0
+            }
+          )
+    }
+
     if group.last_run > through { continue }
     @retired.get_or_insert(group.signature.ending.cause(), 0) += group.count
   }
 
   @groups.retain(group => group.last_run > through)
+  proof places_by_cause(old @groups)
+  proof places_by_cause(@groups)
+  prove every cause: Cause {
+    @groups.count(it => it.signature.ending.cause() == cause)
+      <= (old @groups).count(it => it.signature.ending.cause() == cause)
+  }
+
+  prove every cause: Cause {
+    (old @groups).sum(it => if it.signature.ending.cause() == cause { it.count } else { 0 })
+      == @groups.sum(it => if it.signature.ending.cause() == cause { it.count } else { 0 })
+        + (old @groups).sum(
+          it => if it.last_run <= through and it.signature.ending.cause() == cause {
+            it.count
+          } else {
+            0
+          }
+        )
+  }
+
   before - @groups.size
 }

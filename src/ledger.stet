@@ -122,6 +122,13 @@ spec fn Ledger.accounts_for(self, counted: Catalog, slots: Trace, low_battery: I
   }
 }
 
+// Whether the versions in `counted` have gained just the oldest uncounted run, under the version
+// that it was launched with.
+spec fn Ledger.credits_launch(self, counted: Catalog, verdict: Signature) -> Bool {
+  own = if counted.total > @catalog.total { @launch?.firmware } else { none }
+  counted.credits(@catalog, @catalog.total + 1, verdict, own)
+}
+
 // Counts all the runs that have ended, and hands the slots to the one that was just announced.
 pub fn Ledger.settle(edit self, slots: Trace, low_battery: Percent, launch: Launch) {
   require @catalog.total < @started
@@ -136,6 +143,10 @@ pub fn Ledger.settle(edit self, slots: Trace, low_battery: Percent, launch: Laun
     (old self).examine(old @oldest_uncounted(), slots, low_battery).0,
   )
   claim (old self).accounts_for(@catalog, slots, low_battery)
+  claim (old self).credits_launch(
+    @catalog,
+    (old self).examine(old @oldest_uncounted(), slots, low_battery).0,
+  )
 
   // Nothing that was known of those runs is carried over to the new one.
   claim @launch == launch and @rebooted is none
@@ -154,6 +165,7 @@ pub fn Ledger.settle(edit self, slots: Trace, low_battery: Percent, launch: Laun
     // What's claimed of all the runs is true of those that have been counted so far.
     invariant adds_runs(counted, @catalog, verdict)
     invariant @accounts_for(counted, slots, low_battery)
+    invariant @credits_launch(counted, verdict)
     invariant counted.groups.size >= @catalog.groups.size and every at, was in @catalog.groups {
       counted.groups[at].first == was.first and counted.groups[at].count >= was.count
     }
@@ -170,6 +182,7 @@ pub fn Ledger.retire(edit self, through: Int) -> Int {
   // It isn't a run, and leaves all that's known of the uncounted ones alone.
   claim identical(self, Ledger { ..old self, catalog: @catalog })
     and @catalog.total == old @catalog.total
+  claim @catalog.groups == (old @catalog.groups).filter(group => group.last_run > through)
 
   @catalog.retire(through)
 }

@@ -42,6 +42,10 @@ const turn_byte = 1 << 60
 const turn_poll_interval = 2ms
 
 fn wait_for_turn(file: io.File) {
+  claim if succeeds {
+    last Disk.lock(_, at, _, mode) returned :done and at == turn_byte and mode is :exclusive
+  }
+
   loop {
     match Disk.lock(file.handle, turn_byte, 1, :exclusive) {
       :done => return
@@ -74,6 +78,10 @@ fn write_all_slots(file: io.File, run: Size, written: Ring) {
 // Counts the runs that have ended, and then reuses the slots.
 pub fn start(path: Path, version: Version? = none) -> Recorder {
   claim Ledger.announce.calls.size <= 1 and Ledger.settle.calls.size <= 1  // One start is one run.
+
+  // No `retire` comes between its load and its saves.
+  claim before note_file.load(_, _) { wait_for_turn returned _ }
+  claim before save(_, _, _) { end_turn never called }
 
   // The slots aren't examined until this start is on record, in case that's what kills it.
   claim before note_file.read_slots(_, _, seen) {
@@ -171,6 +179,34 @@ pub fn start(path: Path, version: Version? = none) -> Recorder {
 // Removes each group whose last run is at most `through`, and returns how many there were. Closing
 // the file ends its turn.
 pub fn retire(path: Path, through: Int) -> Int {
+  claim before note_file.load(_, _) { wait_for_turn returned _ }
+  claim end_turn never called
+
+  // It makes one save, of the file's own ledger with those groups retired, and none if `through`
+  // isn't counted yet.
+  claim Ledger.retire.calls.size <= 1 and save.calls.size <= 1
+  claim if succeeds { save returned _ }
+  claim before Ledger.retire(state, run) {
+    last note_file.load returned loaded
+      and identical(state, loaded.ledger)
+      and run == through
+      and run <= state.catalog.total
+  }
+
+  claim before save(copies, _, state) {
+    last note_file.load returned loaded
+      and copies == loaded.copies
+      and any Ledger.retire(left) returned _ { identical(state, left) }
+  }
+
+  // It leaves the slots alone, and writes whole blocks.
+  claim never uses disk.overwrite except [save]
+  claim before disk.overwrite(_, at, written) {
+    last note_file.load returned loaded
+      and loaded.settings.is_in_a_copy(at, written.size)
+      and written.size % 4096 == 0
+  }
+
   file = io.open_to_write(path, create: false)
   wait_for_turn(file)
   contents = note_file.load(file)
