@@ -1,9 +1,11 @@
 // Keeps the notes of a program that someone else started, from standard input.
 import error
+import io
 import sockets
 import tasks
 import unix { SignalKind }
 import ./firmware { Version }
+import ./recorder
 import ./session { Session }
 
 type Stop = closed | grace_ran_out(SignalKind) | unreadable(LogLine)
@@ -54,6 +56,9 @@ fn keep_notes(take run: Session, signals: sockets.SignalQueue, grace: Duration) 
 
 // Returns the exit code.
 pub fn record(path: Path, version: Version?, battery: Path?, grace: Duration) -> u8 {
+  claim before io.open_to_write(opened) { identical(opened, path) }
+  claim before recorder.start(_, given) { given == version }
+
   sockets.receive_signals([:term, :int], signals => {
     keep_notes(session.start(path, version, battery), signals, grace)
   })

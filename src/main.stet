@@ -38,6 +38,16 @@ claim never uses disk.overwrite except [
 
 claim before io.open_to_write(create: may_create) { not may_create }
 
+// The limits have to allow every argument (see `FileName`), so these confine it to the note file.
+claim before io.open_to_write(path) { is_note_file(path) }
+claim before io.save_new(path, _) { is_note_file(path) }
+claim before exec.start(_, options) { options.output is :inherit and options.error is :inherit }
+
+spec fn is_note_file(path: Path) -> Bool {
+  last parse returned action
+    and any path_of(name, _) returned named { name == action.file() and identical(named, path) }
+}
+
 // A `cli.File` needs `cli.read`, which can't stop at the name of `run`'s program. Nor can it be
 // shown other words, since the limits would still parse the real ones to see which files they name.
 type FileName = Text
@@ -62,6 +72,13 @@ type Action =
   | retire(file: FileName, run: Digits)  // remove the groups whose last run is at most RUN
 
 Action is cli.Cli
+
+spec fn Action.file(self) -> Str {
+  match self {
+    :init(file, _) | :run(file, _, _, _) | :record(file, _) | :report(file, _) | :retire(file, _) =>
+      file
+  }
+}
 
 data Init {
   slots: SlotCount = 32,     // how many notes a run keeps

@@ -360,6 +360,18 @@ test "whatever comes after the program's name is the program's" (picks: Picks) {
   })
 }
 
+test "no file that the program's arguments name is changed" {
+  with_note_file(() => {
+    Exec.register("tracker", Script {})
+    expect run_command("init other").exit_code == 0
+    before = read_file_bytes("other")
+    start = each("run notes", "run --firmware other notes", "run -- notes")
+    expect run_command("{start} tracker other --battery=notes run other") == CommandResult {}
+    expect read_file_bytes("other") == before
+    expect headings().last() == "Not counted until the next start: exited with 0"
+  })
+}
+
 test "whatever comes before it is the keeper's" {
   with_note_file(() => {
     expect run_command("run notes --help tracker").stdout.contains("--grace")

@@ -68,7 +68,10 @@ pub proof fn parts_are_apart(settings: Settings, at: Int, size: Int) {
 // Writes every byte, and doesn't just reserve them. Then no later write needs the file system to
 // find or convert a block.
 pub fn create(path: Path, settings: Settings) {
-  claim before io.save_new(_, contents) { contents.size == settings.file_bytes() }
+  claim before io.save_new(saved, contents) {
+    identical(saved, path) and contents.size == settings.file_bytes()
+  }
+
   claim if succeeds { io.save_new returned _ }
 
   header = concat([magic, frame.seal(bytes.encode(settings))])

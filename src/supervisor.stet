@@ -10,6 +10,7 @@ import ./ending
 import ./firmware { Version }
 import ./machine
 import ./notes { Event }
+import ./recorder
 import ./session { Session }
 
 // Whoever signals the keeper means the program.
@@ -140,6 +141,9 @@ fn finish(edit run: Session, take last_words: List<Event>) {
 // Returns the program's exit code. As in a shell, that's 127 if it's missing, and 126 if it can't
 // be run for another reason.
 pub fn run(path: Path, version: Version?, battery: Path?, grace: Duration, command: Command) -> u8 {
+  claim before io.open_to_write(opened) { identical(opened, path) }
+  claim before recorder.start(_, given) { given == version }
+
   sockets.receive_signals(forwarded, signals => {
     :ok(pipe, notes_end) = Exec.pipe() else fail error.other("a pipe can't be made")
     var current = session.start(path, version, battery)
