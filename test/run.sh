@@ -105,6 +105,22 @@ odd=$(printf '\377')
 "$PROGRAM" run notes printf '<%s>' --battery x --grace 1s -- --help '' "$odd" > out
 [ "$(cat out)" = "<--battery><x><--grace><1s><--><--help><><$odd>" ] || fail "it got $(cat out)"
 
+# A version is ASCII.
+code=0
+"$PROGRAM" run notes --firmware "$odd" true 2> err || code=$?
+[ "$code" = 2 ] || fail "a version that isn't UTF-8 gave $code"
+
+# A program can retire groups in its own keeper's file, which is the only one that's changed.
+"$PROGRAM" init own > /dev/null
+"$PROGRAM" run own --firmware 1.2 sh -c 'echo "begin sync" >&3; exit 1' || true
+cp notes before
+"$PROGRAM" run own sh -c '"$0" retire own 1' "$PROGRAM" notes > out
+expect_text out "retired 1 group"
+cmp notes before
+"$PROGRAM" report own > report
+expect_text report "Retired: 1 exited"
+expect_text report "Firmware 1.2, last in run 1: 1 exited"
+
 # A request to stop lapses, unless it's repeated. The program's own mark doesn't.
 ignore='trap "" TERM; kill -TERM $PPID'
 check 0 "orderly shutdown" "$ignore; sleep 2"
