@@ -183,6 +183,9 @@ pub fn Ledger.retire(edit self, through: Int) -> Int {
   claim identical(self, Ledger { ..old self, catalog: @catalog })
     and @catalog.total == old @catalog.total
   claim @catalog.groups == (old @catalog.groups).filter(group => group.last_run > through)
+  claim Catalog.retire.calls.size == 1
+    and any Catalog.retire(left) returned _ { identical(@catalog, left) }
+  claim before Catalog.retire(given, run) { identical(given, old @catalog) and run == through }
 
   @catalog.retire(through)
 }
