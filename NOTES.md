@@ -1,7 +1,11 @@
 # Notes
 
 ## Open questions about the spec
-None.
+- Should a repeated `begin`, or a repeated `end` that finishes an activity, be counted too? The
+  ticket on repeated lines only leaves out battery readings, but rule 4 outranks it. Each such line
+  starts or finishes an activity of its own, and a count may be overwritten, or die with the keeper.
+  So they keep their notes, and a loop that only writes `begin connect` still fills the slots. To
+  count them, rule 4 would have to treat a streak of `begin`s as one activity.
 
 ## Rules that must always hold
 1. Each ended run is counted exactly once, even if the next run dies while examining it.
@@ -20,11 +24,23 @@ None.
 12. A kill or a power cut leaves a `retire` wholly done or not done. Whatever it overlaps, each run
     stays counted exactly once, as grouped, ungrouped or retired.
 13. The keeper changes no file but the note file, whatever its program's arguments name.
+14. A count of a repeated line never says more lines than the program wrote, and the one that ends a
+    streak is exact.
+15. A streak never hides how a run ended, when the keeper saw it end.
 
 ## Other rules
-- Each line is synced in turn, and the ending last. A program that writes faster than the disk waits
+- Each note is synced in turn, and the ending last. A program that writes faster than the disk waits
   on its pipe. If the keeper dies before it has caught up, a crash that it saw is unknown. A mark
   that's still unread when `record`'s grace runs out is lost too.
+- A line that would give the same note as the line before it continues a streak, and gets no note.
+  So lines that only differ in what a note leaves out are the same, and blank lines don't interrupt.
+  The count includes the first line, and is noted at 10, 100, 1,000 and so on.
+- Any other note ends a streak, even the keeper's own. The final count comes first, unless it's 1 or
+  has just been noted. If the keeper dies first, the last count that it wrote stands.
+- A battery reading, a `begin`, and an `end` that finishes an activity that's still in the slots
+  always get a note. Further `end`s are counted from the last one that got a note. The mark that
+  `run` writes for its program isn't a line, so it's never counted with the program's own.
+- A count has the time at which it was noted. It's replaced as any note is, and may outlast its line.
 - A start that dies while examining the previous run is a run too, and the next start counts it as
   unknown. One that dies before its first write leaves nothing to count.
 - A flat battery needs all of these: the last reading was low and discharging, it was at most ten
@@ -75,7 +91,8 @@ None.
   counts as the end of its input, and so does a read that fails, so neither is a flat battery.
 - The battery is read every 30 seconds, and noted when it changes or every five minutes. A status
   that the kernel doesn't know isn't taken for discharging. If no reading has come for ten minutes,
-  the keeper notes that once, so that an old low reading isn't blamed for a later reset.
+  the keeper notes that once, so that an old low reading isn't blamed for a later reset. It does so
+  at its next check, or at once if a line continues a streak, since that leaves no later note.
 - A new group that finds every place taken gets a latest example's: the orderly shutdowns' first, and
   then that of the group that has been quiet longest. One place is held for each cause.
 - If the disk fails during a run, the program goes on, and the notes are kept in memory and retried.
@@ -93,7 +110,8 @@ None.
 - A second keeper on the same file is refused, and isn't a run.
 - A file whose header or both copies of the counts are damaged or can't be read is refused, and left
   as it is. To start afresh, remove it and run `init` again.
-- An earlier release's file is used in place, at the same size. Once this release has made or changed
-  a file, earlier ones refuse it.
+- An earlier release's file is used in place, at the same size. A release from before versions
+  refuses a file that this one has made or changed. One from before streaks refuses a file with a
+  count in an example, and takes a count in the slots for damage.
 - A report shows the oldest uncounted run apart from the counts. Only the next start can tell that
   the machine rebooted, so until then a flat battery shows as unknown, with its last reading.
