@@ -59,6 +59,7 @@ data NoteView {
   battery: Battery? = none,
   signal: Text? = none,
   code: u8? = none,
+  count: Int? = none,
 }
 
 fn ending_view(how: Ending) -> EndingView {
@@ -84,6 +85,7 @@ table kind_of(event: Event) -> Str {
   :killed(_)         => "killed"
   :not_started       => "not_started"
   :input_ended       => "input_ended"
+  :repeated(_)       => "repeated"
 }
 
 fn note_view(note: Note) -> NoteView {
@@ -93,6 +95,7 @@ fn note_view(note: Note) -> NoteView {
     :battery(battery) => view.battery = battery
     :stop_requested(signal) | :killed(signal) => view.signal = wording.signal(signal)
     :exited(code) => view.code = code
+    :repeated(count) => view.count = count
     :shutdown | :reading_expired | :not_started | :input_ended => {}
   }
 

@@ -89,6 +89,7 @@ test "each kind of note is exported with its details" {
     (:exited(3), `"exited","code":3`),
     (:not_started, `"not_started"`),
     (:input_ended, `"input_ended"`),
+    (:repeated(37), `"repeated","count":37`),
   ]
 
   for (event, details) in cases {

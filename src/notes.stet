@@ -23,6 +23,7 @@ pub type Event =
   | killed(signal: u8)
   | not_started
   | input_ended
+  | repeated(count: Size)  // The latest line has come this many times in a row.
 
 pub data Note {
   number: Size,  // Each run numbers its notes from 0.

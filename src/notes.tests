@@ -65,3 +65,7 @@ test "an end matches a begin just if their whole labels are the same" (first: u8
   expect begun is some(text) and text.starts_with("upload ")
   expect label_in(concat(["end ", start, [first], rest, " ".repeat(300), "\n"])) == begun
 }
+
+test "no line can pass for a count" {
+  expect parse(each("5 times in a row", "repeated 5", "repeated(5)")) is some(:unrecognized(_))
+}

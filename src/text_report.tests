@@ -103,3 +103,24 @@ test "retired runs come after those with no room, and before the versions" {
 
     """
 }
+
+test "a count is shown as a note of its own" {
+  evidence = Trace {
+    notes: [
+      Note { number: 0, at: 2ms, event: :remark("retry") },
+      Note { number: 1, at: 2ms, event: :repeated(10) },
+      Note { number: 2, at: 4ms, event: :repeated(37) },
+      Note { number: 3, at: 5ms, event: :killed(6) },
+    ],
+  }
+
+  var out = ""
+  add_example(edit out, "first", Example { run: 1, trace: evidence })
+  expect out.lines() == [
+    "  first: run 1",
+    "          0.002s  note retry",
+    "          0.002s  10 times in a row",
+    "          0.004s  37 times in a row",
+    "          0.005s  ended by SIGABRT",
+  ]
+}

@@ -43,6 +43,7 @@ pub fn of_event(event: Event) -> Text {
     :killed(number) => "ended by {signal(number)}"
     :not_started => "couldn't be started"
     :input_ended => "end of input"
+    :repeated(count) => "{count} times in a row"
   }
 }
 
