@@ -449,7 +449,7 @@ fn Line.text(self) -> Text {
     :low_battery => "battery 5\n"
     :full_battery => "battery 100\n"
     :shutdown => "shutdown\n"
-    :chatter => "note tick\n".repeat(17)
+    :chatter => List.filled_by(17, at => "note tick {at}\n").join("")
   }
 }
 

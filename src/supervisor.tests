@@ -24,6 +24,11 @@ fn keeper_main() -> u8 {
   }
 }
 
+// No line is like the one before it, so each waits for the disk.
+fn flood(line_count: Size) -> Text {
+  List.filled_by(line_count, at => "note {at.zero_pad(4)}\n").join("")
+}
+
 // Returns the verdict on a program that exits with 0 after `lifetime`, unless it's stopped first.
 fn verdict(
   line_count: Size,
@@ -34,7 +39,7 @@ fn verdict(
   var found: Ending? = none
   scenarios.run(keeper_main, autostart: false, () => {
     Exec.register("tracker", Script { steps: [:sleep(lifetime)], ignores_signals: is_stubborn })
-    write_file("lines", "note tick\n".repeat(line_count))
+    write_file("lines", flood(line_count))
     set_disk_fault(:slow(sync_time))
     keeper = start_command("")
     wait(signaled_at)
@@ -52,7 +57,7 @@ test "a request to stop that comes after the program has quit doesn't make that 
 
 // The keeper doesn't look up while it writes the notes of one read, so it can't tell the order of
 // an exit and a signal that both come in that time.
-const longest_read = sync_time * (session.chunk_bytes / "note tick\n".size + 10)
+const longest_read = sync_time * (session.chunk_bytes / "note 0000\n".size + 10)
 
 test "an exit is orderly only if the request came first, however far behind the keeper is" {
   line_count = each(0, 50, 200, 600)
@@ -64,7 +69,7 @@ test "an exit is orderly only if the request came first, however far behind the 
 
 // A request that comes during the first read's notes is noted and passed on after the second's.
 // Here the program's lifetime also takes in the five syncs of the keeper's start.
-const passed_on_at = sync_time * (5 + 2 * session.chunk_bytes / "note tick\n".size + 1)
+const passed_on_at = sync_time * (5 + 2 * session.chunk_bytes / "note 0000\n".size + 1)
 
 test "a backlog neither uses up the grace nor stretches it" {
   line_count = each(205, 300, 1000)

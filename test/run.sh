@@ -59,7 +59,7 @@ check 7 "exited with 7" 'exec 3>&-; sleep 0.2; exit 7'
 # Lines that are still in the pipe when the program dies are kept, and a full pipe loses none.
 check 139 "crashed with SIGSEGV" '
   echo "begin flash" >&3
-  yes "note $(printf %0200d 0)" | head -n 1000 >&3
+  seq -f "note %04g$(printf %0196d 0)" 1000 >&3
   echo "note the last words" >&3
   kill -SEGV $$'
 expect_text report "unfinished: flash"
