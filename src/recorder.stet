@@ -22,7 +22,7 @@ pub type Recorder {
   file: io.File?,
   run: Size,
   began: Duration,
-  ring: Ring,
+  pub readonly ring: Ring,
 }
 
 // A keeper locks byte 0 to keep others out, and the byte at its run's number to show that the run

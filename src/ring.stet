@@ -57,6 +57,19 @@ pub fn Ring.number_sum(self) -> u32 { u32.wrap(@entries.sum(entry => entry.note.
 
 fn Entry.is_unfinished(self) -> Bool { @is_live and @note.event is :begin(_) }
 
+fn Entry.is_open(self, label: Str) -> Bool {
+  @is_live and @note.event is :begin(begun) and begun == label
+}
+
+// Whether the event begins an activity, or finishes one that's in the slots.
+pub fn Ring.changes_activities(self, event: Event) -> Bool {
+  match event {
+    :begin(_) => true
+    :end(label) => @entries.any(entry => entry.is_open(label))
+    else => false
+  }
+}
+
 // Ends the newest unfinished activity with this label, and returns the number of its `begin`.
 fn close(edit entries: [Entry], label: Str) -> Size? {
   claim entries.size == old entries.size and every at, was in old entries {
@@ -76,10 +89,7 @@ fn close(edit entries: [Entry], label: Str) -> Size? {
     }
   }
 
-  number = try entries
-    .filter(entry => entry.is_live and entry.note.event is :begin(begun) and begun == label)
-    .map(entry => entry.note.number)
-    .max()
+  number = try entries.filter(entry => entry.is_open(label)).map(entry => entry.note.number).max()
   for edit entry in entries {
     if entry.note.number == number { entry.is_live = false }
   }

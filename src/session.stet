@@ -5,6 +5,7 @@ import ./gauge { Gauge }
 import ./machine
 import ./notes { Event, Parser }
 import ./recorder { Recorder }
+import ./streak { Streak }
 
 // Each note waits for the disk, so a small read keeps a flood of lines from delaying a signal.
 pub const chunk_bytes = 1024
@@ -14,6 +15,7 @@ const check_interval = 30s
 pub type Session {
   recorder: Recorder,
   parser: Parser,
+  streak: Streak,
   gauge: Gauge?,
   next_check: MonotonicTime,
   reading_expires: Duration? = none,  // as a time since boot
@@ -23,23 +25,36 @@ pub fn start(path: Path, version: Version?, battery: Path?) -> Session {
   Session {
     recorder: recorder.start(path, version),
     parser: Parser.new(),
+    streak: Streak.new(),
     gauge: battery.map(folder => Gauge.new(folder)),
     next_check: Clock.monotonic(),
   }
 }
 
-pub fn Session.note(edit self, event: Event) {
+fn Session.write(edit self, event: Event) {
   @recorder.note(event)
   if event is :battery(_) {
     @reading_expires = machine.time_since_boot() + ending.max_reading_age
   }
 }
 
-// Returns the events of the lines that this chunk completes, for the caller to note.
+// Notes something that the keeper saw for itself.
+pub fn Session.note(edit self, event: Event) {
+  for due in @streak.interrupt(event) { @write(due) }
+}
+
+// Notes or counts one of the program's lines. A count may be overwritten, or die with the keeper,
+// so it can't stand in for a line that begins or finishes an activity.
+pub fn Session.note_line(edit self, line: Event) {
+  needs_note = @recorder.ring.changes_activities(line)
+  for due in @streak.add_line(line, needs_note) { @write(due) }
+}
+
+// Returns the events of the lines that this chunk completes, for the caller to pass to `note_line`.
 pub fn Session.parse(edit self, chunk: [u8]) -> List<Event> { @parser.feed(chunk) }
 
 pub fn Session.feed(edit self, chunk: [u8]) {
-  for event in @parse(chunk) { @note(event) }
+  for event in @parse(chunk) { @note_line(event) }
 }
 
 fn Session.check_battery(edit self) {
@@ -67,7 +82,7 @@ pub fn Session.check(edit self) -> Duration {
 
 // Writes the run's last notes. Returns false if some never reached the disk.
 pub fn Session.finish(edit self, last_words: [Event]) -> Bool {
-  if @parser.finish() is some(event) { @note(event) }
+  if @parser.finish() is some(event) { @note_line(event) }
   for event in last_words { @note(event) }
   @recorder.catch_up()
   not @recorder.is_behind()
