@@ -92,7 +92,7 @@
 - The battery is read every 30 seconds, and noted when it changes or every five minutes. A status
   that the kernel doesn't know isn't taken for discharging. If no reading has come for ten minutes,
   the keeper notes that once, so that an old low reading isn't blamed for a later reset. It does so
-  at its next check, or at once if a line continues a streak, since that leaves no later note.
+  at its next check, or at once if a repeated line would otherwise leave no later note.
 - A new group that finds every place taken gets a latest example's: the orderly shutdowns' first, and
   then that of the group that has been quiet longest. One place is held for each cause.
 - If the disk fails during a run, the program goes on, and the notes are kept in memory and retried.

@@ -986,3 +986,35 @@ test "so a streak changes no activity, even if the keeper dies or the slots are 
     expect headings()[1].ends_with("during sync") == (begins > ends)
   })
 }
+
+// The keeper's checks come at 10m and 10m30s, so neither falls between the expiry and the cut.
+test "a streak doesn't get a low reading blamed once it's too old" {
+  with_note_file(() => {
+    keeper = start_recording("")
+    wait(4s)
+    keeper.type_text("battery 2\nnote retry\n")
+    (age, verdict) =
+      each((10m - 1s, "battery ran out"), (10m + 1s, "unknown (the machine had rebooted)"))
+    wait(age)
+    keeper.type_text("note retry\n")
+    wait(1s)
+    power_loss()
+    set_boot("b")
+    record("")
+    expect headings()[1] == "1 x {verdict}"
+  })
+}
+
+test "a line that's only counted still retries the notes that the disk refused" {
+  with_note_file(() => {
+    keeper = start_recording("")
+    set_disk_fault(:error)
+    keeper.type_text("shutdown\n")
+    wait(1s)
+    set_disk_fault(:ok)
+    keeper.type_text("shutdown\n")
+    wait(1s)
+    power_loss()
+    expect noted() == ["shutdown"]
+  })
+}

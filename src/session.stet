@@ -47,7 +47,14 @@ pub fn Session.note(edit self, event: Event) {
 // so it can't stand in for a line that begins or finishes an activity.
 pub fn Session.note_line(edit self, line: Event) {
   needs_note = @recorder.ring.changes_activities(line)
-  for due in @streak.add_line(line, needs_note) { @write(due) }
+  due = @streak.add_line(line, needs_note)
+  for event in due { @write(event) }
+
+  // A note would have retried any that the disk refused, and shown that the run lived on.
+  if due.is_empty() {
+    @recorder.catch_up()
+    @expire_reading()
+  }
 }
 
 // Returns the events of the lines that this chunk completes, for the caller to pass to `note_line`.
@@ -57,15 +64,18 @@ pub fn Session.feed(edit self, chunk: [u8]) {
   for event in @parse(chunk) { @note_line(event) }
 }
 
-fn Session.check_battery(edit self) {
-  now = machine.time_since_boot()
-  if edit @gauge is some(cell) and cell.sample(now) is some(battery) { @note(:battery(battery)) }
-
-  // If a run falls silent after a low reading, only a later note can show that it lived on.
-  if @reading_expires is some(expiry) and now > expiry {
+// If a run falls silent after a low reading, only a later note can show that it lived on.
+fn Session.expire_reading(edit self) {
+  if @reading_expires is some(expiry) and machine.time_since_boot() > expiry {
     @reading_expires = none
     @note(:reading_expired)
   }
+}
+
+fn Session.check_battery(edit self) {
+  now = machine.time_since_boot()
+  if edit @gauge is some(cell) and cell.sample(now) is some(battery) { @note(:battery(battery)) }
+  @expire_reading()
 }
 
 // Does the work that mustn't wait for a line, if it's due. Returns how long until it's due again.
