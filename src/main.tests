@@ -437,7 +437,7 @@ test "a file whose header or both counts can't be read is refused, and left as i
 }
 
 type Job = gps | sync
-type Line = begin(Job) | end(Job) | low_battery | full_battery | shutdown | chatter
+type Line = begin(Job) | end(Job) | low_battery | full_battery | shutdown | chatter | streak
 type Lines = List<Line> where it.size <= 8  // So no activity is crowded out of 16 slots.
 type Stop = end_of_input | kill | power_cut
 type Runs = List<(Lines, Stop)> where it.size <= 6
@@ -450,6 +450,7 @@ fn Line.text(self) -> Text {
     :full_battery => "battery 100\n"
     :shutdown => "shutdown\n"
     :chatter => List.filled_by(17, at => "note tick {at}\n").join("")
+    :streak => "note retry\n".repeat(101)
   }
 }
 
@@ -466,7 +467,7 @@ fn expected_group(lines: [Line], stop: Stop) -> Text {
       :low_battery => is_low = true
       :full_battery => is_low = false
       :shutdown => has_mark = true
-      :chatter => {}
+      :chatter | :streak => {}
     }
   }
 

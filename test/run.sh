@@ -26,7 +26,7 @@ expect_text() { grep -qF -- "$2" "$1" || fail "expected '$2' in $(cat "$1")"; }
 
 wait_for_note() {
   for _ in $(seq 300); do
-    "$PROGRAM" report notes | grep -qF -- "$1" && return
+    "$PROGRAM" report notes | sed -n '/^Not counted/,$p' | grep -qF -- "$1" && return
     sleep 0.1
   done
   fail "the note '$1' never came"
@@ -137,3 +137,40 @@ code=0
 "$PROGRAM" record notes < cell 2> err || code=$?
 [ "$code" = 125 ] || fail "unreadable input gave $code"
 expect_verdict "unknown (the notes ended with no shutdown mark)"
+
+# Checks the notes of the latest run, which are given one to a word.
+expect_notes() {
+  "$PROGRAM" report notes | sed -n '/^Not counted/,$s/^ *[0-9.]*s  //p' > noted
+  printf '%s\n' "$@" | diff - noted || fail "the notes differ"
+}
+
+# A streak leaves room for the clues, and its final count comes before the ending.
+check 134 "crashed with SIGABRT" '
+  printf "begin sync\nnote lost the phone\n" >&3
+  yes "note retry" | head -n 1234 >&3
+  kill -ABRT $$'
+expect_notes "begin sync" "note lost the phone" "note retry" "10 times in a row" \
+  "100 times in a row" "1000 times in a row" "1234 times in a row" "ended by SIGABRT"
+
+check 1 "exited with 1" 'echo "begin sync" >&3; yes "end sync" | head -n 3 >&3; exit 1'
+expect_notes "begin sync" "end sync" "3 times in a row" "exited with 1"
+expect_text report "1 x crashed with SIGABRT during sync"
+
+signal_keeper KILL 137 "100 times" 'yes "note retry" | head -n 250 >&3; exec sleep 100'
+expect_notes "note retry" "10 times in a row" "100 times in a row"
+
+# The mark that the keeper writes isn't one of the program's lines.
+signal_keeper TERM 0 "note polite" '
+  trap "yes shutdown | head -n 2 >&3; exit 0" TERM
+  echo "note polite" >&3
+  while sleep 0.1; do :; done'
+expect_notes "note polite" "asked to stop by SIGTERM" shutdown "2 times in a row" shutdown \
+  "exited with 0"
+
+check 139 "crashed with SIGSEGV" 'yes "note retry" | head -n 12345678 >&3; kill -SEGV $$'
+expect_text report "12345678 times in a row"
+
+# An endless streak seldom waits for the disk, but hides neither a signal nor the program's end.
+signal_keeper TERM 143 "note endless" 'exec yes "note endless" >&3'
+expect_verdict "orderly shutdown"
+check 3 "exited with 3" 'yes "note left behind" >&3 & sleep 0.2; exit 3'
