@@ -63,6 +63,21 @@ fn Entry.is_open(self, label: Str) -> Bool {
 
 // Whether the event begins an activity, or finishes one that's in the slots.
 pub fn Ring.changes_activities(self, event: Event) -> Bool {
+  // Any other can go without a note, since all that it might finish has been forgotten.
+  claim if not result {
+    event is not :begin(_) and every entry in @entries {
+      not (event is :end(label)
+        and history.begins(entry.note, label)
+        and @history.unfinished.has(entry.note))
+    }
+  }
+
+  claim if result {
+    event is :begin(_)
+      or (event is :end(label)
+        and any begin in @history.unfinished { history.begins(begin, label) })
+  }
+
   match event {
     :begin(_) => true
     :end(label) => @entries.any(entry => entry.is_open(label))

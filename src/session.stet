@@ -40,12 +40,27 @@ fn Session.write(edit self, event: Event) {
 
 // Notes something that the keeper saw for itself.
 pub fn Session.note(edit self, event: Event) {
+  claim last Recorder.note(_, noted) returned _ and noted == event
+  claim before Recorder.note(_, noted) {
+    last Streak.interrupt returned wanted and wanted.get(Recorder.note.calls.size) == noted
+  }
+
   for due in @streak.interrupt(event) { @write(due) }
 }
 
 // Notes or counts one of the program's lines. A count may be overwritten, or die with the keeper,
 // so it can't stand in for a line that begins or finishes an activity.
 pub fn Session.note_line(edit self, line: Event) {
+  claim if (old @recorder.ring).changes_activities(line) {
+    last Recorder.note(_, noted) returned _ and noted == line
+  }
+
+  claim before Recorder.note(_, noted) {
+    last Streak.add_line(_, given, _) returned wanted
+      and given == line
+      and (wanted.is_empty() or wanted.get(Recorder.note.calls.size) == noted)
+  }
+
   needs_note = @recorder.ring.changes_activities(line)
   due = @streak.add_line(line, needs_note)
   for event in due { @write(event) }
@@ -92,6 +107,11 @@ pub fn Session.check(edit self) -> Duration {
 
 // Writes the run's last notes. Returns false if some never reached the disk.
 pub fn Session.finish(edit self, last_words: [Event]) -> Bool {
+  // No count comes after the ending, which is only recognized as the last note.
+  claim if last_words.last() is some(ended) {
+    last Recorder.note(_, noted) returned _ and noted == ended
+  }
+
   if @parser.finish() is some(event) { @note_line(event) }
   for event in last_words { @note(event) }
   @recorder.catch_up()
