@@ -55,6 +55,8 @@ pub fn Session.note_line(edit self, line: Event) {
     last Recorder.note(_, noted) returned _ and noted == line
   }
 
+  // It makes each note that the streak calls for, in order.
+  claim last Streak.add_line returned wanted and Recorder.note.calls.size >= wanted.size
   claim before Recorder.note(_, noted) {
     last Streak.add_line(_, given, _) returned wanted
       and given == line
