@@ -66,3 +66,78 @@ Each was seen. All but the last two are named in README.md or NOTES.md.
 Three slips, made in a scratch copy, left every claim true: a repeated `note` is never counted, a
 gauge's reading doesn't end a streak, and a start picks another run's notes out of the slots. The
 committed code has none of them, but README.md called them proved.
+
+## 2027-01-09, second review, at b82947f
+Two more bugs. Neither loses a counted run. The code is the same as in the review above, so its two
+bugs are still there.
+
+### Bugs
+**1. On a tracker that sleeps, a reset on a full battery is called a flat battery, and a flat battery
+is called unknown.** Nothing was really suspended. A ptrace shim moved the keeper's date and its time
+since boot forward and left its monotonic clock alone, as a suspend does. A reboot was a SIGKILL to
+the keeper, and then a start that the shim gave another boot id. Both cases use
+`lastwords run notes --battery cell PROGRAM`, with `cell` at 4% and `Discharging`.
+
+The program writes `begin resume`. The device sleeps for 8 hours on its charger, wakes with `cell` at
+100% and `Full`, hangs for 20 seconds, and reboots.
+
+- Right: unknown, during `resume`. README.md asks for a recent reading, and NOTES.md says that an old
+  low one isn't blamed for a later reset. With a hang of 35 seconds, that's what the report says.
+- Seen: "1 x battery ran out", under no activity, on a reading that was 8 hours old. The example
+  shows no sign of its age. So a hang on waking after a night's charge is hidden for good.
+
+The device wakes for one second each minute, and the program writes `begin pulse` and `end pulse`.
+`cell` falls to 0% over 20 minutes, and the device dies.
+
+- Right: "battery ran out". NOTES.md says that the battery is read every 30 seconds, and noted when
+  it changes.
+- Seen: "unknown (the machine had rebooted)". The only reading is the 4% from the start of the run,
+  though the keeper noted lines at all 20 wakings. In a longer run, the next came after 29.5 minutes.
+
+**2. `run` lets SIGPIPE kill a program that was started with it ignored,** as systemd starts a service
+by default. This isn't about the keeper's own output.
+
+    trap '' PIPE
+    lastwords run notes sh -c 'kill -PIPE $$; echo lived'
+
+- Right: it prints `lived` and exits with 0, as it does alone or under `nohup` or `timeout`. A keeper
+  of notes shouldn't cause the restarts that it counts. An ignored SIGHUP or SIGTERM does stay ignored.
+- Seen: nothing is printed, `run` exits with 141, and the report says "killed by SIGPIPE". A C program
+  that writes to a socket whose peer has gone got EPIPE and carried on when alone, and died under
+  `run`. An ignored SIGXFSZ or SIGCHLD isn't handed on either.
+
+### Gaps for the owner to decide
+Each was seen.
+
+- **The keeper's own readings wipe out a hang's clues.** With `--battery` steady at 80%, the program
+  wrote `note lost the phone`, `begin sync` and `note waiting for lock`, hung for three hours (by the
+  shim's clocks) and aborted. The example has `begin sync`, 30 equal readings and neither note.
+- **A gauge that hangs stops the keeper.** With a FIFO as `capacity`, standing in for a stuck driver,
+  the program wrote `begin sync` and crashed. The keeper noted neither, and outlasted a SIGTERM. Once
+  it was killed, the run was unknown, with no notes.
+- **A watchdog's SIGABRT kills the keeper, and isn't passed on.** systemd sends that to a hung service.
+  The run is unknown, and the program is killed with no chance to dump core. SIGALRM and SIGPWR do
+  the same.
+- **`run` only watches its own child.** Behind a shell script with no `exec`, a SIGSEGV is "exited
+  with 139", and a SIGTERM is an orderly shutdown while the real program runs on. A program that forks
+  into the background has ended its run, and dies at its next note.
+- **Whoever can read the file can keep the program from starting.** A shared `lockf` on a read-only
+  descriptor makes `run` exit with 125 and "another keeper is using it". If the lock leaves out byte
+  0, `run` waits until it's released, even after SIGTERM. With a umask of 022, anyone can read it.
+- **An idle `run` wakes about once a second,** which may matter on a small battery.
+
+### What else was tried, and held
+- 1,600 power cuts, made by replaying the real writes of starts and retires and tearing one by
+  sectors. Each of 800 crashes ended up counted once, under its version. After two cuts in a row, a
+  report may show a run as uncounted again until the next start. 5,000 flipped bits outside the header
+  changed no group.
+- 180 files from three earlier releases, built from the history, report and count as they did there.
+  Rollbacks fail as README.md warns.
+- 18,000 SIGTERMs to the keeper or its group, idle or in a streak, most under load: all were orderly.
+- Dates from 1969 to 2232, a date that goes backward, a run of ten years, and a grace that lapses in
+  sleep. A gauge whose link appears late and then changes.
+- 37,000 reports beside floods of notes: none was slow or saw damage, and the keeper didn't grow.
+- 3,000 labels of control characters, odd spaces and bad UTF-8: each `end` found its `begin`, and no
+  control character reached the report.
+- Ctrl-Z and `fg`, a stopped program, nonblocking input, a full or broken standard error, an 8-second
+  sync during a request to stop, odd values of `--grace`, and `init` killed, failing or run 20 at once.
