@@ -4,6 +4,7 @@ import exec { Script, Scripts }
 import shlex
 import sim
 import tasks
+import unix { Process }
 import server/scenarios {
   CommandResult, HostProcess, check_all_or_nothing, power_loss, read_file_bytes, run_command,
   set_disk_fault, start_command, wait, write_file,
@@ -1017,5 +1018,86 @@ test "a line that's only counted still retries the notes that the disk refused" 
     wait(1s)
     power_loss()
     expect noted() == ["shutdown"]
+  })
+}
+
+// In sleep, only the date and the time since boot go on. So this takes the second from the first,
+// and moving the date is a sleep.
+type SleepyMachine {}
+
+SleepyMachine is Process {
+  fn read_clock(self, _which: unix.SystemClock) -> Int { Clock.now().micros() * 1000 }
+
+  forward pid,
+    user,
+    group,
+    identity,
+    groups,
+    is_alive,
+    resource_limit,
+    priority,
+    host_name,
+    program_name,
+    program_path,
+    system,
+    uname,
+    cpu_count,
+    cpus,
+    resource_usage
+}
+
+fn main_on_sleepy_machine() -> u8 {
+  with Process = SleepyMachine {} { main() }
+}
+
+fn sleep_for(time: Duration) { scenarios.move_clock(time) }
+
+fn set_cell(percent: Int, status: Str = "Discharging") {
+  write_file("cell/capacity", "{percent}\n")
+  write_file("cell/status", "{status}\n")
+}
+
+fn with_sleepy_tracker(scene: fn()) {
+  scenarios.run(main_on_sleepy_machine, autostart: false, () => {
+    set_boot("a")
+    set_cell(4)
+    Exec.register("tracker", Script { steps: [:sleep(24h)] })
+    expect run_command("init notes").exit_code == 0
+    scene()
+  })
+}
+
+// Returns the group of a run that's cut off now by a reboot.
+fn group_after_reset() -> Text {
+  power_loss()
+  set_disk_fault(:ok)
+  set_boot("b")
+  record("")
+  headings()[1]
+}
+
+test "a reset after a night on the charger isn't a flat battery" {
+  with_sleepy_tracker(() => {
+    start_command("record notes --battery cell").type_text("begin resume\n")
+    wait(1s)
+    sleep_for(8h)
+    set_cell(100, "Full")
+    wait(20s)
+    expect group_after_reset() == "1 x unknown (the machine had rebooted) during resume"
+  })
+}
+
+test "a tracker that only wakes for a second each minute is seen to run down" {
+  with_sleepy_tracker(() => {
+    keeper = start_command("record notes --battery cell")
+    for minute in 1..=20 {
+      wait(1s)
+      sleep_for(59s)
+      set_cell(4 - minute / 5)
+      keeper.type_text("begin pulse\nend pulse\n")
+    }
+
+    wait(1s)
+    expect group_after_reset() == "1 x battery ran out"
   })
 }
