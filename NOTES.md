@@ -27,6 +27,8 @@
 14. A count of a repeated line never says more lines than the program wrote, and the one that ends a
     streak is exact.
 15. A streak never hides how a run ended, when the keeper saw it end.
+16. A reading from before a sleep of over ten minutes is never blamed for a reset that comes over two
+    seconds after waking.
 
 ## Other rules
 - Each note is synced in turn, and the ending last. A program that writes faster than the disk waits
@@ -91,8 +93,12 @@
   counts as the end of its input, and so does a read that fails, so neither is a flat battery.
 - The battery is read every 30 seconds, and noted when it changes or every five minutes. A status
   that the kernel doesn't know isn't taken for discharging. If no reading has come for ten minutes,
-  the keeper notes that once, so that an old low reading isn't blamed for a later reset. It does so
-  at its next check, or at once if a repeated line would otherwise leave no later note.
+  the keeper notes that once, so that an old low reading isn't blamed for a later reset. Time asleep
+  counts towards all three, and what's due comes before the next line.
+- If a reading and an expiry are both due, the reading makes the expiry needless. But a low,
+  discharging one expires first, in case the gauge hangs.
+- If the device sleeps for over ten minutes while the keeper is busy with notes, the program's
+  readings are noted as "power source unknown" until the keeper next finds the pipe empty.
 - A new group that finds every place taken gets a latest example's: the orderly shutdowns' first, and
   then that of the group that has been quiet longest. One place is held for each cause.
 - If the disk fails during a run, the program goes on, and the notes are kept in memory and retried.

@@ -1,6 +1,6 @@
 // Decides how a run ended, and says "unknown" unless its notes show it.
 import unix { SignalKind }
-import ./notes { Event, Note, Percent }
+import ./notes { Battery, Event, Note, Percent }
 import ./trace { Trace }
 
 pub type Ending =
@@ -72,11 +72,13 @@ fn was_outlived(evidence: Trace) -> Bool {
   evidence.notes.any(note => is_exit(note.event) or note.event is :input_ended)
 }
 
+pub fn is_low(battery: Battery, low_battery: Percent) -> Bool {
+  battery.percent <= low_battery and battery.power is :discharging
+}
+
 fn has_flat_battery(evidence: Trace, now: Duration, low_battery: Percent) -> Bool {
   reading = evidence.last_reading() else return false
-  reading.battery.percent <= low_battery
-    and reading.battery.power is :discharging
-    and now - reading.at <= max_reading_age
+  is_low(reading.battery, low_battery) and now - reading.at <= max_reading_age
 }
 
 // Whether the note at this position is a shutdown mark that nothing was begun after.

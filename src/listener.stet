@@ -32,7 +32,7 @@ fn listen(edit run: Session, signals: sockets.SignalQueue, grace: Duration) -> S
     match input {
       :ok(chunk) => run.feed(chunk)
       :closed => return :closed
-      :timed_out | :canceled => {}
+      :timed_out | :canceled => run.feed([])
       :failed(reason) => return :unreadable("{reason}")
       :malformed => return :unreadable("the read broke")
     }

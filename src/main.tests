@@ -989,7 +989,6 @@ test "so a streak changes no activity, even if the keeper dies or the slots are 
   })
 }
 
-// The keeper's checks come at 10m and 10m30s, so neither falls between the expiry and the cut.
 test "a streak doesn't get a low reading blamed once it's too old" {
   with_note_file(() => {
     keeper = start_recording("")
@@ -1190,6 +1189,20 @@ test "no reading from before a long sleep is blamed for a reset over two seconds
 
     wait(2s + 1ms + 1s * (resets_after else 0))
     expect group_after_reset() != "1 x battery ran out"
+  })
+}
+
+test "nor is one that's next in the pipe when the sleep begins" {
+  with_sleepy_tracker(() => {
+    keeper = start_recording("")
+    set_disk_fault(:slow(10ms))
+    keeper.type_text("note awake\n")
+    wait(1ms)
+    keeper.type_text("battery 3\n")
+    wait(1ms * each(1..=20))
+    sleep_for(8h)
+    wait(3s)
+    expect group_after_reset() == "1 x unknown (the machine had rebooted)"
   })
 }
 

@@ -10,7 +10,7 @@ import ./ledger { Launch, Ledger }
 import ./machine
 import ./mirror { Mirror }
 import ./note_file { Contents }
-import ./notes { Event }
+import ./notes { Event, Percent }
 import ./ring { Ring }
 import ./slots
 
@@ -23,6 +23,7 @@ pub type Recorder {
   run: Size,
   began: Duration,
   pub readonly ring: Ring,
+  pub readonly low_battery: Percent,
 }
 
 // A keeper locks byte 0 to keep others out, and the byte at its run's number to show that the run
@@ -173,7 +174,15 @@ pub fn start(path: Path, version: Version? = none) -> Recorder {
   empty = Ring.new(settings.slots)
   file = reopen(path, lock)
   write_all_slots(file, state.started, empty)
-  Recorder { path, lock, file, run: state.started, began, ring: empty }
+  Recorder {
+    path,
+    lock,
+    file,
+    run: state.started,
+    began,
+    ring: empty,
+    low_battery: settings.low_battery,
+  }
 }
 
 // Removes each group whose last run is at most `through`, and returns how many there were. Closing
@@ -231,8 +240,8 @@ fn reopen(path: Path, lock: io.File) -> io.File {
 }
 
 // A failing disk mustn't take the program down with it. So this never fails, but keeps the note in
-// memory, and each later call tries again.
-pub fn Recorder.note(edit self, event: Event) {
+// memory, and each later call tries again. `since_boot` is the note's time, if that isn't now.
+pub fn Recorder.note(edit self, event: Event, since_boot: Duration? = none) {
   claim @run == old @run and @ring.slot_count == old @ring.slot_count
   claim before disk.overwrite(_, at, written) {
     note_file.is_in_slots(old @ring.slot_count, at, written.size)
@@ -254,7 +263,7 @@ pub fn Recorder.note(edit self, event: Event) {
     }
   }
 
-  slot = @ring.add(machine.time_since_boot() - @began, event)
+  slot = @ring.add((since_boot else machine.time_since_boot()) - @began, event)
   file = @file.take() else return @catch_up()
   {
     offset = note_file.slots_offset + slot * slots.slot_bytes

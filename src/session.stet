@@ -1,56 +1,66 @@
 // The part of a run that's the same wherever its lines come from.
+import ./backlog { Backlog }
 import ./ending
 import ./firmware { Version }
 import ./gauge { Gauge }
 import ./machine
-import ./notes { Event, Parser }
+import ./notes { Battery, Event, Parser }
 import ./recorder { Recorder }
 import ./streak { Streak }
+import ./trace { Reading }
 
 // Each note waits for the disk, so a small read keeps a flood of lines from delaying a signal.
 pub const chunk_bytes = 1024
 
 const check_interval = 30s
 
+// A wait doesn't count time asleep, so only a short one ends soon after waking.
+const wake_interval = 1s
+
+// The times are since boot, so they count time asleep.
 pub type Session {
   recorder: Recorder,
   parser: Parser,
   streak: Streak,
+  backlog: Backlog,
   gauge: Gauge?,
-  next_check: MonotonicTime,
-  reading_expires: Duration? = none,  // as a time since boot
+  next_check: Duration,
+  reading: Reading? = none,  // the latest, until it has expired
 }
 
 pub fn start(path: Path, version: Version?, battery: Path?) -> Session {
+  now = machine.time_since_boot()
   Session {
     recorder: recorder.start(path, version),
     parser: Parser.new(),
     streak: Streak.new(),
+    backlog: Backlog.new(now),
     gauge: battery.map(folder => Gauge.new(folder)),
-    next_check: Clock.monotonic(),
+    next_check: now,
   }
 }
 
-fn Session.write(edit self, event: Event) {
-  @recorder.note(event)
-  if event is :battery(_) {
-    @reading_expires = machine.time_since_boot() + ending.max_reading_age
+// A reading comes with its time, since the device may sleep before it gets its turn at the disk.
+fn Session.write(edit self, event: Event, at: Duration?) {
+  @recorder.note(event, at)
+  if event is :battery(battery) {
+    @reading = Reading { battery, at: at else panic("a reading has a time") }
   }
 }
 
 // Notes something that the keeper saw for itself.
-pub fn Session.note(edit self, event: Event) {
+pub fn Session.note(edit self, event: Event, at: Duration? = none) {
   claim last Recorder.note(_, noted) returned _ and noted == event
   claim before Recorder.note(_, noted) {
     last Streak.interrupt returned wanted and wanted.get(Recorder.note.calls.size) == noted
   }
 
-  for due in @streak.interrupt(event) { @write(due) }
+  for due in @streak.interrupt(event) { @write(due, at) }
 }
 
 // Notes or counts one of the program's lines. A count may be overwritten, or die with the keeper,
 // so it can't stand in for a line that begins or finishes an activity.
-pub fn Session.note_line(edit self, line: Event) {
+fn Session.note_line(edit self, line: Event, at: Duration? = none) {
   claim if (old @recorder.ring).changes_activities(line) {
     last Recorder.note(_, noted) returned _ and noted == line
   }
@@ -65,46 +75,79 @@ pub fn Session.note_line(edit self, line: Event) {
 
   needs_note = @recorder.ring.changes_activities(line)
   due = @streak.add_line(line, needs_note)
-  for event in due { @write(event) }
+  for event in due { @write(event, at) }
 
-  // A note would have retried any that the disk refused, and shown that the run lived on.
-  if due.is_empty() {
-    @recorder.catch_up()
-    @expire_reading()
-  }
+  // A note would have retried any that the disk refused.
+  if due.is_empty() { @recorder.catch_up() }
 }
 
-// Returns the events of the lines that this chunk completes, for the caller to pass to `note_line`.
-pub fn Session.parse(edit self, chunk: [u8]) -> List<Event> { @parser.feed(chunk) }
+// Takes one of the program's lines, after any reading or expiry that's due.
+pub fn Session.take_line(edit self, line: Event) {
+  if @watches_battery() { @do_due_work() }
+  :battery(battery) = line else return @note_line(line)
+
+  // The device may have been on its charger since an old line was written.
+  now = machine.time_since_boot()
+  @backlog.work_until(now)
+  power = if @backlog.is_old { :unknown } else { battery.power }
+  @note_line(:battery(Battery { ..battery, power }), now)
+}
+
+// Returns the events of the lines that this chunk completes, for the caller to pass to `take_line`.
+// Each wait for lines ends with a chunk, even if that's empty.
+pub fn Session.parse(edit self, chunk: [u8]) -> List<Event> {
+  @backlog.read_until(machine.time_since_boot(), chunk.is_empty())
+  @parser.feed(chunk)
+}
 
 pub fn Session.feed(edit self, chunk: [u8]) {
-  for event in @parse(chunk) { @note_line(event) }
+  for event in @parse(chunk) { @take_line(event) }
 }
 
+fn Session.watches_battery(self) -> Bool { @gauge is not none or @reading is not none }
+
 // If a run falls silent after a low reading, only a later note can show that it lived on.
-fn Session.expire_reading(edit self) {
-  if @reading_expires is some(expiry) and machine.time_since_boot() > expiry {
-    @reading_expires = none
+fn Session.expire_reading(edit self, now: Duration) {
+  if @reading is some(latest) and now - latest.at > ending.max_reading_age {
+    @reading = none
     @note(:reading_expired)
   }
 }
 
-fn Session.check_battery(edit self) {
+fn Session.read_gauge(edit self) {
   now = machine.time_since_boot()
-  if edit @gauge is some(cell) and cell.sample(now) is some(battery) { @note(:battery(battery)) }
-  @expire_reading()
+  if edit @gauge is some(cell) and cell.sample(now) is some(battery) {
+    @note(:battery(battery), now)
+  }
 }
 
-// Does the work that mustn't wait for a line, if it's due. Returns how long until it's due again.
-pub fn Session.check(edit self) -> Duration {
-  now = Clock.monotonic()
+fn Session.do_due_work(edit self) {
+  now = machine.time_since_boot()
   if now >= @next_check {
     @next_check = now + check_interval
     @recorder.catch_up()
-    @check_battery()
+
+    // A new reading would save the note of an expiry. But a gauge may hang as the device wakes, so
+    // a reading that could be blamed doesn't wait for that.
+    if @reading is some(latest) and ending.is_low(latest.battery, @recorder.low_battery) {
+      @expire_reading(now)
+    }
+
+    @read_gauge()
   }
 
-  @next_check - now
+  @expire_reading(now)
+}
+
+// Does the work that mustn't wait for a line, if it's due. Returns how long the caller may wait.
+pub fn Session.check(edit self) -> Duration {
+  @do_due_work()
+  now = machine.time_since_boot()
+  @backlog.work_until(now)
+
+  // The backlog has to know that a wait began on an empty pipe.
+  if not @backlog.is_empty or now >= @next_check { return 0s }
+  if @watches_battery() { min(@next_check - now, wake_interval) } else { @next_check - now }
 }
 
 // Writes the run's last notes. Returns false if some never reached the disk.
@@ -114,7 +157,7 @@ pub fn Session.finish(edit self, last_words: [Event]) -> Bool {
     last Recorder.note(_, noted) returned _ and noted == ended
   }
 
-  if @parser.finish() is some(event) { @note_line(event) }
+  if @parser.finish() is some(event) { @take_line(event) }
   for event in last_words { @note(event) }
   @recorder.catch_up()
   not @recorder.is_behind()

@@ -65,7 +65,7 @@ fn Supervisor.look_for_end(edit self) {
 fn Supervisor.feed(edit self, chunk: [u8]) {
   for event in @run.parse(chunk) {
     if @asked_at is not none { @look_for_end() }
-    @run.note_line(event)
+    @run.take_line(event)
   }
 }
 
