@@ -1218,3 +1218,15 @@ test "a reading that comes after a long sleep still shows a flat battery" {
     expect group_after_reset() == "1 x battery ran out"
   })
 }
+
+test "one flipped bit in the header stops neither a report nor the program" {
+  with_three_failures("", () => {
+    sound = read_file_bytes("notes") else panic("there's a file")
+    var damaged = copy sound
+    damaged[22] ^= 1
+    write_file("notes", damaged)
+    expect run_command("report notes").stdout.starts_with("2 runs counted: 2 exited\n")
+    expect run_command("run notes tracker").exit_code == 0 and Exec.calls.size == 4
+    expect headings()[0] == "3 runs counted: 3 exited"
+  })
+}
