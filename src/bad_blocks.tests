@@ -2,9 +2,9 @@
 import io
 import system { FakeDisk, FakeLog }
 import unix
-import ./catalog { Signature }
+import ./catalog { Capacity, Signature }
 import ./note_file { Settings }
-import ./notes { Battery, Event }
+import ./notes { Battery, Event, Percent }
 import ./recorder
 import ./ring { SlotCount }
 import ./snapshot { Snapshot }
@@ -74,7 +74,7 @@ fn expect_two_sound_copies(layout: Layout) {
 
 test "a start gets past a bad block wherever it is, and mends it" {
   layout = create_with_three_crashes(each(16, 32, 33, 100))
-  block = each(1..layout.end)
+  block = each(0..layout.end)
   var worn = WornDisk { bad: [block] }
   (before, sound) = (io.read("notes"), report())
 
@@ -95,6 +95,88 @@ test "a start gets past a bad block wherever it is, and mends it" {
 
   expect report().uncounted?.ending == :orderly
   expect_two_sound_copies(layout)
+}
+
+type Damage = flipped(byte: u16, bit: u8) | filled(u8) | replaced(List<u8>)
+
+fn damage(block: Int, how: Damage) {
+  var contents = io.read("notes")[block * block_bytes..][..block_bytes].map(byte => byte)
+  match how {
+    :flipped(byte, bit) => contents[Int(byte) % block_bytes] ^= u8(1) << (bit % 8)
+    :filled(byte) => contents = List.filled(block_bytes, byte)
+    :replaced(start) => contents = (start + contents).first_items(block_bytes).map(byte => byte)
+  }
+
+  io.open_to_write("notes").write_at(block * block_bytes, contents)
+}
+
+type FewExamples = Capacity where it <= 20
+
+test "no damage to one block loses a counted run or a setting, and a start mends the header" (
+  slots: SlotCount,
+  examples: FewExamples,
+  low_battery: Percent,
+  pick: u16?,
+  how: Damage,
+) {
+  settings = Settings { slots, examples, low_battery }
+  set_boot("a")
+  note_file.create("notes", settings)
+  for _ in 0..2 { record(crash) }
+  (sound, counted) = (io.read("notes"), report().catalog)
+  block = Int(pick else 0) % (sound.size / block_bytes)
+  damage(block, how)
+
+  damaged = io.read("notes")
+  expect report().catalog == counted and io.read("notes") == damaged
+  if block == 0 { expect Log.lines.size == Int(damaged != sound) }
+  expect note_file.load(io.open("notes")).settings == settings
+
+  record([])
+  mended = io.read("notes")
+  expect mended.size == sound.size and mended[..block_bytes] == sound[..block_bytes]
+  expect report().catalog.total == 2 and groups()[0].0 == crash_in_sync
+}
+
+test "a header can be lost with any size of file, even before the first start" {
+  settings = Settings {
+    slots: each(16, 32, 33, 64, 65, 224, 225, 256),
+    examples: each(8, 9, 256),
+    low_battery: 7,
+  }
+
+  note_file.create("notes", settings)
+  damage(0, :filled(0))
+  expect note_file.load(io.open("notes")).settings == settings
+}
+
+test "a header that can't be written either stops nothing" {
+  _ = create_with_three_crashes(16)
+  var worn = WornDisk { dead: [0] }
+  record_on(edit worn, [:shutdown])
+  seen = report_on(edit worn)
+  expect seen.catalog.count_of(:crashed) == 3 and seen.uncounted?.ending == :orderly
+}
+
+test "a file that isn't a note file is refused and left alone, even if it has one inside" {
+  _ = create_with_three_crashes(each(16, 64))
+  real = io.read("notes")
+  block = List.filled(block_bytes, each(u8(0), 0xff, 'x'))
+  foreign = each(
+    block.repeat(real.size / block_bytes),
+    block + real,
+    block + block + real,
+    block + real[..real.size - block_bytes],
+    block + real[block_bytes..] + block + block,
+    copy real[block_bytes..],
+    real[block_bytes..] + block,
+  )
+
+  io.save("notes", foreign)
+  expect report() fails _
+  expect record([]) fails _
+  expect recorder.retire("notes", 0) fails _
+  expect io.read("notes") == foreign
 }
 
 test "a start gets past bad slots, however many slots there are" {
@@ -126,7 +208,7 @@ test "a read is tried three times, and an error that passes by then changes noth
   expect groups() == [(crash_in_sync, 3)] and worn.glitches.is_empty() and Log.lines.is_empty()
 
   worn = WornDisk { bad: [block] }
-  record_on(edit worn, []) catch _ { expect block == 0 }
+  record_on(edit worn, [])
   expect worn.failed_reads == 3
 }
 
@@ -196,8 +278,8 @@ test "a run with notes that can't be read is never orderly or flat, and has no a
   expect group.signature.ending is not :orderly | :low_battery and group.signature.activity is none
 }
 
-// A start makes ten changes to the disk, and the last of these counts lets it finish.
-type Changes = Int where 0 <= it <= 10
+// A start makes up to twelve changes to the disk, and the last of these counts lets it finish.
+type Changes = Int where 0 <= it <= 12
 type PowerCuts = List<(Changes, u8)> where it.size <= 3
 
 // A start may be cut off between two of its five writes, and then a block goes bad. It stays bad
@@ -221,7 +303,7 @@ test "no bad block loses a counted run, or gets one counted twice" (rounds: Roun
     start_until_power_cut(edit worn, 2 * round.writes_before, 0)
     counted = report().catalog.total
 
-    block = [1, layout.left, layout.right, layout.end - 1][round.block % 4]
+    block = [0, 1, layout.left, layout.right, layout.end - 1][round.block % 5]
     worn.bad = [block]
     for (after, seed) in round.cuts { start_until_power_cut(edit worn, after, seed) }
     record_on(edit worn, [:shutdown])
