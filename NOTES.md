@@ -29,6 +29,8 @@
 15. A streak never hides how a run ended, when the keeper saw it end.
 16. A reading from before a sleep of over ten minutes is never blamed for a reset that comes over two
     seconds after waking.
+17. One bad block, wherever it is, never loses a counted run.
+18. A file that isn't a note file is refused, and never changed.
 
 ## Other rules
 - Each note is synced in turn, and the ending last. A program that writes faster than the disk waits
@@ -114,8 +116,13 @@
 - The space is reserved by writing it. A file system that never overwrites in place, such as Btrfs or
   UBIFS, still needs a little free room.
 - A second keeper on the same file is refused, and isn't a run.
-- A file whose header or both copies of the counts are damaged or can't be read is refused, and left
-  as it is. To start afresh, remove it and run `init` again.
+- Any change to the first block, even to its unused end, is damage. Only a start mends it, and if the
+  disk refuses that, the start warns and goes on. `retire` leaves it as it is.
+- A file with a bad header is only taken for a note file if an intact copy of the counts has a spare
+  header, which gives that copy's place and the file's exact size. `init`, each start and each
+  `retire` write the spares.
+- Any other file with a bad header is refused, and left as it is. So is one whose copies of the
+  counts are both damaged or can't be read. To start afresh, remove it and run `init` again.
 - An earlier release's file is used in place, at the same size. A release from before versions
   refuses a file that this one has made or changed. One from before streaks refuses a file with a
   count in an example, and takes a count in the slots for damage.

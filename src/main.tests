@@ -414,7 +414,7 @@ fn with_three_failures(bad_blocks: Str, scene: fn()) {
 }
 
 test "a block that can't be read stops neither a report nor the program" {
-  with_three_failures(each("1", "2", "14", "13", "25", "13 25"), () => {
+  with_three_failures(each("0", "1", "2", "14", "13", "25", "13 25"), () => {
     before = read_file_bytes("notes")
     reported = run_command("report notes")
     expect reported.exit_code == 0 and reported.stdout.starts_with("2 runs counted: 2 exited\n")
@@ -428,8 +428,8 @@ test "a block that can't be read stops neither a report nor the program" {
   })
 }
 
-test "a file whose header or both counts can't be read is refused, and left as it is" {
-  with_three_failures(each("0", "2 14"), () => {
+test "a file whose counts can't be read in either copy is refused, and left as it is" {
+  with_three_failures(each("2 14", "0 2 14"), () => {
     before = read_file_bytes("notes")
     command = each("report notes", "record notes", "run notes tracker", "retire notes 2")
     expect run_command(command).exit_code == 125
@@ -1228,5 +1228,54 @@ test "one flipped bit in the header stops neither a report nor the program" {
     expect run_command("report notes").stdout.starts_with("2 runs counted: 2 exited\n")
     expect run_command("run notes tracker").exit_code == 0 and Exec.calls.size == 4
     expect headings()[0] == "3 runs counted: 3 exited"
+  })
+}
+
+fn wipe_header() {
+  contents = read_file_bytes("notes") else panic("there's a file")
+  write_file("notes", List.filled(4096, u8(0)) + contents[4096..])
+}
+
+test "an earlier release's file can lose its header from its next start on" {
+  with_note_file(() => {
+    write_earlier_file()
+    is_started = each(false, true)
+    if is_started { record("") }
+    before = report_text()
+    wipe_header()
+    reported = run_command("report notes")
+    expect if is_started { reported.stdout == before } else { reported.exit_code == 125 }
+  })
+}
+
+test "retire warns of a bad header, and goes on" {
+  with_three_failures("0", () => {
+    result = run_command("retire notes 2")
+    expect result.stdout == "retired 1 group\n" and result.stderr.count("its header") == 1
+    expect headings()[..2] == ["2 runs counted: 2 exited", "Retired: 2 exited"]
+  })
+}
+
+test "a header whose sync failed is mended again by the next start" {
+  with_note_file(() => {
+    wipe_header()
+    set_disk_fault(:error_after(4))
+    expect run_command("record notes").stderr.contains("the header can't be mended")
+    set_disk_fault(:ok)
+    expect run_command("record notes").exit_code == 0
+    power_loss()
+    expect run_command("report notes").stderr == ""
+  })
+}
+
+test "whatever fails while commands overlap on a bad header, the counted runs are kept" {
+  with_note_file(() => {
+    record_three_runs()
+    wipe_header()
+    commands = ["record notes", "report notes", "retire notes 0"]
+    _ = simulate(() => tasks.map_index(3, at => run_command(commands[at])))
+    expect run_command("record notes").exit_code == 0
+    expect headings().has("1 x unknown (the notes ended with no shutdown mark) during sync")
+    expect run_command("report notes").stderr == ""
   })
 }

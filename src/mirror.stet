@@ -6,6 +6,9 @@
 // The copy that was written last can't be trusted, even if it reads back: after a failed sync,
 // Linux goes on serving bytes that never reached the disk. So a save always begins with that one,
 // and the other is only touched once this process has seen a sync succeed.
+//
+// Each copy is followed by a fixed trailer. It's outside the copy's frame, so a release that knows
+// of no trailer still reads the copy.
 import io
 import ./disk { block_bytes }
 import ./frame
@@ -19,6 +22,7 @@ pub const overhead = frame.overhead + stamp_bytes
 pub type Mirror {
   pub readonly offset: Size,
   pub readonly copy_bytes: Size,
+  pub readonly trailer: List<u8>,
   stamp: u64,
   suspect: Side,
   has_bad_block: Bool,  // If so, the next save writes the copies to their ends, to mend it.
@@ -42,10 +46,18 @@ fn decode(area: [u8]) -> Version? {
 }
 
 // Returns both copies for a new file.
-pub fn initial(value: [u8], copy_bytes: Size) -> List<u8> {
+pub fn initial(value: [u8], trailer: [u8], copy_bytes: Size) -> List<u8> {
   claim result.size == 2 * copy_bytes
 
-  frame.padded(encode(0, value), copy_bytes) + frame.padded(encode(1, value), copy_bytes)
+  frame.padded(encode(0, value) + trailer, copy_bytes)
+    + frame.padded(encode(1, value) + trailer, copy_bytes)
+}
+
+// Returns all that follows each intact copy, which begins with its trailer if it has one.
+pub fn trailers(copies: [u8]) -> List<List<u8>> {
+  [copies[..copies.size / 2], copies[copies.size / 2..]].filter_map(area => {
+    copy area[overhead + (try decode(area)).value.size..]
+  })
 }
 
 // Whether this mirror suits copies that read back with these stamps, or none for a damaged one.
@@ -59,12 +71,17 @@ spec fn Mirror.offset_of(self, side: Side) -> Int {
 }
 
 // Reads the copies that were found at `offset`. Returns none if neither is intact.
-pub fn load(copies: [u8], offset: Size, has_bad_block: Bool = false) -> (Mirror, List<u8>)? {
+pub fn load(
+  copies: [u8],
+  offset: Size,
+  trailer: [u8],
+  has_bad_block: Bool = false,
+) -> (Mirror, List<u8>)? {
   spec on_left = decode(copies[..copies.size / 2])
   spec on_right = decode(copies[copies.size / 2..])
 
   claim if result is some((loaded, _)) {
-    loaded.offset == offset and loaded.copy_bytes == copies.size / 2
+    loaded.offset == offset and loaded.copy_bytes == copies.size / 2 and loaded.trailer == trailer
   }
 
   // The value is that of the intact copy with the highest stamp, if there is one.
@@ -86,14 +103,17 @@ pub fn load(copies: [u8], offset: Size, has_bad_block: Bool = false) -> (Mirror,
     (none, none) => return none
   }
 
-  (Mirror { offset, copy_bytes, stamp: newest.stamp, suspect, has_bad_block }, copy newest.value)
+  (
+    Mirror { offset, copy_bytes, trailer, stamp: newest.stamp, suspect, has_bad_block },
+    copy newest.value,
+  )
 }
 
 // If this fails, the file has the old value or the new one.
 pub fn Mirror.save(edit self, file: io.File, value: [u8]) {
-  require value.size + overhead <= @copy_bytes, @copy_bytes % block_bytes == 0
+  require value.size + overhead + @trailer.size <= @copy_bytes, @copy_bytes % block_bytes == 0
 
-  claim @offset == old @offset and @copy_bytes == old @copy_bytes
+  claim @offset == old @offset and @copy_bytes == old @copy_bytes and @trailer == old @trailer
   claim before disk.overwrite(_, _, contents) {
     contents.size <= old @copy_bytes and contents.size % block_bytes == 0
   }
@@ -107,12 +127,12 @@ pub fn Mirror.save(edit self, file: io.File, value: [u8]) {
     identical(target, file)
       and if disk.overwrite never called {
         at == (old self).offset_of(old @suspect)
-          and encode(old @stamp + 1, value).is_prefix_of(contents)
+          and (encode(old @stamp + 1, value) + old @trailer).is_prefix_of(contents)
       } else {
         disk.overwrite.calls.size == 1
           and last disk.overwrite returned _
           and at == (old self).offset_of((old @suspect).other())
-          and encode(old @stamp + 2, value).is_prefix_of(contents)
+          and (encode(old @stamp + 2, value) + old @trailer).is_prefix_of(contents)
       }
   }
 
@@ -132,7 +152,7 @@ pub fn Mirror.save(edit self, file: io.File, value: [u8]) {
 
 fn Mirror.write_suspect(edit self, file: io.File, value: [u8]) {
   @stamp += 1
-  encoded = encode(@stamp, value)
+  encoded = encode(@stamp, value) + @trailer
   size = if @has_bad_block { @copy_bytes } else { encoded.size.round_up(block_bytes) }
   disk.overwrite(file, @offset + Int(@suspect) * @copy_bytes, frame.padded(encoded, size))
 }

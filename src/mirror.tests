@@ -7,8 +7,11 @@ const test_copy_bytes = 8192
 // A value spans two blocks, so that a write of it can be torn.
 fn version(number: u8) -> List<u8> { List.filled(6000, number) }
 
-fn create() { io.save("file", initial(version(0), test_copy_bytes)) }
-fn reopen() -> (Mirror, List<u8>) { load(io.read("file"), 0) else panic("both copies are lost") }
+fn create() { io.save("file", initial(version(0), "end", test_copy_bytes)) }
+
+fn reopen() -> (Mirror, List<u8>) {
+  load(io.read("file"), 0, "end") else panic("both copies are lost")
+}
 
 fn save_version(number: u8) {
   var copies = reopen().0
@@ -27,10 +30,10 @@ test "either copy may rot after a save" {
 }
 
 test "with both copies damaged there's no value" {
-  var copies = initial(version(0), test_copy_bytes)
+  var copies = initial(version(0), "end", test_copy_bytes)
   copies[100] ^= 1
   copies[test_copy_bytes + 100] ^= 1
-  expect load(copies, 0) is none
+  expect load(copies, 0, "end") is none
 }
 
 // A save makes four changes, so the last of these counts lets it finish.

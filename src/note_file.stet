@@ -1,7 +1,7 @@
 // The layout of the preallocated file: a header, the slots, and two copies of the ledger.
 //
-// Each part has its own blocks, so a torn write in one can't harm another. The header is written
-// only once.
+// Each part has its own blocks, so a torn write in one can't harm another. Each copy of the ledger
+// has a spare header as its trailer, and the header itself is only rewritten if it's damaged.
 import bytes { Bytes }
 import error
 import io
@@ -19,14 +19,24 @@ const magic = "lastwords 1\n"
 pub const slots_offset = block_bytes
 
 // These set the size of every file, so they can't change. Together they bound the ledger's
-// encoding, in which the retired runs and the listed versions use what the examples leave over. A
-// test fills the largest one that the types allow.
+// encoding, in which the retired runs, the listed versions and the spare header use what the
+// examples leave over. A test fills the largest one that the types allow.
 const max_note_bytes = notes.max_label_bytes + 32
 const max_example_overhead = 256
 const max_ledger_overhead = 256
 
 pub data Settings { slots: SlotCount, examples: Capacity, low_battery: Percent }
 Settings is Bytes { is_saved = true }
+
+const largest = Settings { slots: 256, examples: 256, low_battery: 0 }
+
+fn Settings.header(self) -> List<u8> { concat([magic, frame.seal(bytes.encode(self))]) }
+
+pub fn Settings.header_block(self) -> List<u8> {
+  claim result.size == block_bytes
+
+  frame.padded(@header(), block_bytes)
+}
 
 // The slots' space is a whole number of blocks.
 pub fn slots_bytes(slot_count: SlotCount) -> Size {
@@ -74,20 +84,50 @@ pub fn create(path: Path, settings: Settings) {
 
   claim if succeeds { io.save_new returned _ }
 
-  header = concat([magic, frame.seal(bytes.encode(settings))])
-  copies = mirror.initial(bytes.encode(Ledger.new(settings.examples)), settings.ledger_copy_bytes())
+  header = settings.header()
+  copies = mirror.initial(
+    bytes.encode(Ledger.new(settings.examples)),
+    header,
+    settings.ledger_copy_bytes(),
+  )
   io.save_new(path, frame.padded(header, settings.ledger_offset()) + copies)
 }
 
-pub data Contents { settings: Settings, ledger: Ledger, copies: Mirror }
+pub data Contents { settings: Settings, ledger: Ledger, copies: Mirror, has_bad_header: Bool }
 
 fn unusable(file: io.File, reason: Literal) -> error.Error { error.other("{file.name}: {reason}") }
 
-fn read_settings(file: io.File) -> Settings {
-  header = disk.read_block(file, 0) else []
+fn parse_header(file: io.File, header: [u8]) -> Settings {
   sealed = header.strip_prefix(magic) else fail unusable(file, "it isn't a note file")
   payload = frame.open(sealed) else fail unusable(file, "its header is damaged")
   bytes.try_decode<Settings>(payload) else fail unusable(file, "it's from another version")
+}
+
+// Where the copies begin depends on the settings, so this tries each place. A spare only counts if
+// it describes this very file, or one with a note file inside could be taken for a note file.
+fn find_spare_header(file: io.File) -> Settings? {
+  size = file.size()
+  if not block_bytes < size <= largest.file_bytes() or size % block_bytes != 0 { return none }
+  rest = try disk.read_area(file, slots_offset, size - slots_offset)
+  for offset in slots_offset..=min(largest.ledger_offset(), size) by block_bytes {
+    for trailer in mirror.trailers(rest.bytes[offset - slots_offset..]) {
+      spare = parse_header(file, trailer) catch _ { continue }
+      if spare.ledger_offset() == offset and spare.file_bytes() == size { return spare }
+    }
+  }
+
+  none
+}
+
+// Also returns whether the first block needs mending.
+fn read_settings(file: io.File) -> (Settings, Bool) {
+  {
+    block = disk.read_block(file, 0) else []
+    settings = parse_header(file, block)
+    (settings, block != settings.header_block())
+  } catch e {
+    (find_spare_header(file) else fail e, true)
+  }
 }
 
 fn read_part(file: io.File, offset: Size, size: Size) -> Area {
@@ -113,6 +153,7 @@ pub fn load(file: io.File, is_quiet: Bool = false) -> Contents {
   claim if succeeds {
     result.copies.offset == result.settings.ledger_offset()
       and result.copies.copy_bytes == result.settings.ledger_copy_bytes()
+      and result.copies.trailer == result.settings.header()
   }
 
   claim if succeeds {
@@ -122,17 +163,27 @@ pub fn load(file: io.File, is_quiet: Bool = false) -> Contents {
       and identical(result.ledger, state)
   }
 
-  settings = read_settings(file)
+  (settings, has_bad_header) = read_settings(file)
   if file.size() < settings.file_bytes() { fail unusable(file, "it has been cut short") }
   offset = settings.ledger_offset()
   area = read_part(file, offset, 2 * settings.ledger_copy_bytes())
-  if not is_quiet { warn_of_bad_blocks(file, area, "counts") }
+  if not is_quiet {
+    if has_bad_header {
+      Log.line("lastwords: {file.name}: its header is damaged or can't be read")
+    }
+
+    warn_of_bad_blocks(file, area, "counts")
+  }
 
   // A copy that needs a bad block fails its checksum.
-  (copies, saved) = mirror.load(area.bytes, offset, has_bad_block: not area.bad.is_empty())
-    else fail unusable(file, "its counts are damaged")
+  (copies, saved) = mirror.load(
+    area.bytes,
+    offset,
+    settings.header(),
+    has_bad_block: not area.bad.is_empty(),
+  ) else fail unusable(file, "its counts are damaged")
   state = bytes.try_decode<Ledger>(saved) else fail unusable(file, "it's from another version")
-  Contents { settings, ledger: state, copies }
+  Contents { settings, ledger: state, copies, has_bad_header }
 }
 
 spec fn is_read_from(found: Trace, area: Area, slot_count: SlotCount, run: Size) -> Bool {

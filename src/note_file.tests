@@ -75,7 +75,7 @@ test "the rest of the ledger fits in its space" { expect largest_rest() <= max_l
 
 data Lists is Bytes { groups: List<Group>, retired: Map<Cause, Size>, releases: List<Release> }
 
-test "the retired runs and the listed versions fit in what the largest groups leave over" {
+test "the retired runs, the versions and the spare header fit in what the largest groups leave over" {
   (slot_count, examples) = (each(16, 17, 24, 255, 256), each(8, 9, 24, 256))
   release = Release { version: longest_version, last_run: huge, causes: [huge; 7] }
   lists = Lists {
@@ -84,6 +84,6 @@ test "the retired runs and the listed versions fit in what the largest groups le
     releases: List.filled(firmware.max_listed, release),
   }
 
-  expect largest_rest() + bytes.encode(lists).size
+  expect largest_rest() + bytes.encode(lists).size + largest.header().size
     <= max_ledger_overhead + examples * (slot_count * max_note_bytes + max_example_overhead)
 }

@@ -9,7 +9,7 @@ import ./frame
 import ./ledger { Launch, Ledger }
 import ./machine
 import ./mirror { Mirror }
-import ./note_file { Contents }
+import ./note_file { Contents, Settings }
 import ./notes { Event, Percent }
 import ./ring { Ring }
 import ./slots
@@ -76,6 +76,16 @@ fn write_all_slots(file: io.File, run: Size, written: Ring) {
   disk.overwrite(file, note_file.slots_offset, blocks)
 }
 
+// The spares will do meanwhile, so a failure doesn't stop the run, and gets a handle of its own.
+fn mend_header(path: Path, lock: io.File, settings: Settings) {
+  disk.overwrite(reopen(path, lock), 0, settings.header_block()) catch e {
+    Log.line("lastwords: the header can't be mended: {e}")
+
+    // After a failed sync it would read back as sound, and the next start wouldn't try again.
+    disk.overwrite(reopen(path, lock), 0, frame.padded([], disk.block_bytes)) catch io.Error(_) {}
+  }
+}
+
 // Counts the runs that have ended, and then reuses the slots.
 pub fn start(path: Path, version: Version? = none) -> Recorder {
   claim Ledger.announce.calls.size <= 1 and Ledger.settle.calls.size <= 1  // One start is one run.
@@ -128,16 +138,25 @@ pub fn start(path: Path, version: Version? = none) -> Recorder {
   }
 
   // The slots aren't wiped until a ledger that counts every earlier run has been saved.
-  claim never uses disk.overwrite except [save, write_all_slots]
+  claim never uses disk.overwrite except [save, mend_header, write_all_slots]
   claim before write_all_slots(_, run, _) {
     last save(_, _, saved) returned _ and saved.started == run and saved.catalog.total == run - 1
+  }
+
+  // Only a bad header is rewritten, with the file's own settings, and once the spares are saved.
+  claim before mend_header(_, _, settings) {
+    last note_file.load returned loaded
+      and loaded.has_bad_header
+      and settings == loaded.settings
+      and last save returned _
   }
 
   // It only writes to space that the file already has, and so will the run.
   claim before disk.overwrite(_, at, written) {
     last note_file.load returned loaded
       and (loaded.settings.is_in_a_copy(at, written.size)
-        or note_file.is_in_slots(loaded.settings.slots, at, written.size))
+        or note_file.is_in_slots(loaded.settings.slots, at, written.size)
+        or (loaded.has_bad_header and at == 0 and written.size == 4096))
   }
 
   claim if succeeds {
@@ -169,6 +188,7 @@ pub fn start(path: Path, version: Version? = none) -> Recorder {
 
   state.settle(note_file.read_slots(lock, settings, state), settings.low_battery, launch)
   _ = save(copies, lock, state)
+  if contents.has_bad_header { mend_header(path, lock, settings) }
   end_turn(lock)
 
   empty = Ring.new(settings.slots)
