@@ -174,3 +174,7 @@ expect_text report "12345678 times in a row"
 signal_keeper TERM 143 "note endless" 'exec yes "note endless" >&3'
 expect_verdict "orderly shutdown"
 check 3 "exited with 3" 'yes "note left behind" >&3 & sleep 0.2; exit 3'
+
+# systemd starts a service with SIGPIPE ignored, and its program relies on that.
+(trap '' PIPE; check 0 "exited with 0" 'kill -PIPE $$; echo lived')
+expect_text out lived
