@@ -8,6 +8,7 @@ import ./catalog { Capacity }
 import ./disk
 import ./firmware { Version }
 import ./json_report
+import ./launcher
 import ./listener
 import ./note_file { Settings }
 import ./notes { Percent }
@@ -18,8 +19,8 @@ import ./supervisor
 import ./text_report
 
 // The keeper only changes a file by these routes, which claim to stay inside the reserved space.
-// `exec.start` is listed because it could send a program's output to a file, though it's not asked
-// to.
+// `exec.start` and `exec.replace` are listed because they could send a program's output to a file,
+// though they're not asked to.
 claim never uses files except [
   files.read,
   note_file.create,
@@ -27,6 +28,7 @@ claim never uses files except [
   Disk.lock,
   disk.overwrite,
   exec.start,
+  exec.replace,
 ]
 
 claim never uses disk.overwrite except [
@@ -42,6 +44,7 @@ claim before io.open_to_write(create: may_create) { not may_create }
 claim before io.open_to_write(path) { is_note_file(path) }
 claim before io.save_new(path, _) { is_note_file(path) }
 claim before exec.start(_, options) { options.output is :inherit and options.error is :inherit }
+claim before exec.replace(_, options) { options.output is :default and options.error is :default }
 
 spec fn is_note_file(path: Path) -> Bool {
   last parse returned action
@@ -154,10 +157,9 @@ fn perform(action: Action, words: [Setting]) -> u8 {
   match action {
     :init(file, options) => init(path_of(file, words), options)
     :run(file, program, arguments, options) => {
-      command = exec.any_program(program, arguments)
       battery = options.battery.map(name => path_of(name, words))
       version = options.firmware.map(word => Version(word.text()))
-      supervisor.run(path_of(file, words), version, battery, options.grace, command)
+      supervisor.run(path_of(file, words), version, battery, options.grace, program, arguments)
     }
     :record(file, options) => {
       battery = options.battery.map(name => path_of(name, words))
@@ -190,6 +192,10 @@ fn parse(words: [Str]) -> Action {
 
 fn main() -> u8 {
   words = Env.args()
+  if words.size >= 2 and words[0] == launcher.relay_flag {
+    return launcher.relay(words[1], words[2..])
+  }
+
   action = parse(words.map(word => word[..])) catch e { return cli.report(e) }
   perform(action, words) catch e { io.report(keeper_failed, "lastwords: {e}") }
 }

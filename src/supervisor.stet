@@ -8,6 +8,7 @@ import tasks
 import unix { SignalKind }
 import ./ending
 import ./firmware { Version }
+import ./launcher
 import ./machine
 import ./notes { Event }
 import ./recorder
@@ -29,18 +30,11 @@ type Supervisor {
   grace: Duration,
   asked_at: Duration? = none,  // when the latest request to stop was passed on
   ended_at: Duration? = none,  // when the program was first seen to have ended
+  has_relay_failed: Bool = false,
 }
 
-// The program shares the keeper's streams and process group, and writes its lines to descriptor 3.
-fn spawn(command: Command, take notes_end: net.Conn) -> exec.StartResult {
-  options = exec.Start {
-    input: :inherit,
-    output: :inherit,
-    error: :inherit,
-    extra_fds: [notes_end.id()],
-  }
-
-  started = exec.start(command, options)
+fn spawn(program: Text, arguments: [Text], take notes_end: net.Conn) -> exec.StartResult {
+  started = launcher.start(program, arguments, notes_end)
   Net.close(notes_end)
   started
 }
@@ -63,6 +57,11 @@ fn Supervisor.look_for_end(edit self) {
 
 // Each note waits for the disk, and that time mustn't count against a program that has obeyed.
 fn Supervisor.feed(edit self, chunk: [u8]) {
+  if chunk == launcher.failure_mark.bytes {
+    @has_relay_failed = true
+    return
+  }
+
   for event in @run.parse(chunk) {
     if @asked_at is not none { @look_for_end() }
     @run.take_line(event)
@@ -121,9 +120,10 @@ fn drain(pipe: net.Conn) -> List<u8> {
 // Returns the exit code that a shell would give for the program.
 fn Supervisor.supervise(edit self, pipe: net.Conn, signals: sockets.SignalQueue) -> u8 {
   ended = @watch(pipe, signals)
-  @run.feed(drain(pipe))
+  @feed(drain(pipe))
 
   (last, exit_code) = match ended {
+    :exited(code) if @has_relay_failed => (Event.not_started, code)
     :exited(code) => (Event.exited(code), code)
     :killed(signal) => (Event.killed(signal), 128 + signal)
   }
@@ -140,23 +140,30 @@ fn finish(edit run: Session, take last_words: List<Event>) {
 
 // Returns the program's exit code. As in a shell, that's 127 if it's missing, and 126 if it can't
 // be run for another reason.
-pub fn run(path: Path, version: Version?, battery: Path?, grace: Duration, command: Command) -> u8 {
+pub fn run(
+  path: Path,
+  version: Version?,
+  battery: Path?,
+  grace: Duration,
+  program: Text,
+  arguments: [Text],
+) -> u8 {
   claim before io.open_to_write(opened) { identical(opened, path) }
   claim before recorder.start(_, given) { given == version }
 
   sockets.receive_signals(forwarded, signals => {
     :ok(pipe, notes_end) = Exec.pipe() else fail error.other("a pipe can't be made")
     var current = session.start(path, version, battery)
-    (exit_code, reason): (u8, LogLine) = match spawn(command, notes_end) {
+    why = match spawn(program, arguments, notes_end) {
       :started(child) => {
         var supervisor = Supervisor { run: current, child, grace }
         return supervisor.supervise(pipe, signals)
       }
-      :not_runnable => (126, "it isn't a program")
-      :failed(why) => (if why is :missing { 127 } else { 126 }, "{why}")
+      :not_runnable => none
+      :failed(cause) => some(cause)
     }
 
     finish(edit current, [:not_started])
-    io.report(exit_code, "lastwords: the program can't be started: {reason}")
+    launcher.report_failure(why)
   })
 }

@@ -1,5 +1,6 @@
 // These tests run `supervise` on a simulated machine whose disk is slow.
 import exec { Script, Scripts }
+import io
 import server/scenarios { set_disk_fault, start_command, wait, write_file }
 import ./ending { Ending }
 import ./note_file { Settings }
@@ -16,7 +17,7 @@ fn keeper_main() -> u8 {
     note_file.create("notes", Settings { slots: 16, examples: 8, low_battery: 5 })
     :ok(pipe, notes_end) = Exec.pipe() else panic("no pipe")
     _ = Net.write(notes_end, io.read("lines"))
-    :started(child) = spawn(exec.any_program("tracker"), notes_end) else panic("no child")
+    :started(child) = spawn("tracker", [], notes_end) else panic("no child")
     var supervisor = Supervisor { run: session.start("notes", none, none), child, grace }
     supervisor.supervise(pipe, signals)
   }) catch e {

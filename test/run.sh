@@ -178,3 +178,13 @@ check 3 "exited with 3" 'yes "note left behind" >&3 & sleep 0.2; exit 3'
 # systemd starts a service with SIGPIPE ignored, and its program relies on that.
 (trap '' PIPE; check 0 "exited with 0" 'kill -PIPE $$; echo lived')
 expect_text out lived
+
+# It still gets its keeper's signals, and dies with it.
+(
+  trap '' PIPE
+  signal_keeper TERM 143 "note relayed" 'echo "note relayed" >&3; exec sleep 100'
+  expect_verdict "orderly shutdown"
+  signal_keeper KILL 137 "note doomed" 'echo "note doomed" >&3; sleep 1; touch outlived'
+)
+sleep 1.5
+[ ! -e outlived ] || fail "the program outlived its keeper"
