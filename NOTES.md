@@ -80,17 +80,18 @@
 - A line that makes no sense, or that's cut off before its newline, is kept as unrecognized. So is a
   mark or a reading whose line has more text after its first 256 bytes.
 - A clean exit is code 0, or SIGTERM or SIGINT, or a shell's 143 or 130. If the program ends that way
-  within `run`'s grace of the latest SIGTERM or SIGINT that it passed on, the keeper writes the
+  within `run`'s grace of the latest SIGTERM or SIGINT that it got, the keeper writes the
   shutdown mark for it. A later exit is judged as if nobody had asked, and with no mark, even code 0
   is `exited`. Requests are always noted, and a program's own mark never lapses.
 - A request to stop counts if the keeper finds it at the same look as the program's end, though it
   can't be passed on, since Ctrl-C reaches both and the program may be the first to react. The keeper
   looks after each 1,024 bytes of lines, so a clean exit just before a request, behind a backlog, is
   orderly. A later request changes nothing.
-- `run`'s grace begins when the signal is passed on, and goes on while the device sleeps. The keeper
-  does nothing to the program when it runs out.
-- `run` also passes on SIGHUP, SIGQUIT, SIGUSR1 and SIGUSR2. The program is killed if its keeper is.
-  A program that's missing gives exit code 127, and one that can't be run gives 126.
+- `run`'s grace begins when the signal is passed on, or for Ctrl-C when it's noted, and goes on while
+  the device sleeps. The keeper does nothing to the program when it runs out.
+- A signal from before the program was started is always passed on, even from a key. The program is
+  killed if its keeper is.
+- A program that's missing gives exit code 127, and one that can't be run gives 126.
 - With SIGPIPE ignored, `run`'s child is briefly /bin/sh and then `lastwords --relay`, before it
   becomes the program. That flag isn't for users.
 - `record` exits with 0 at the end of its input, or with 143 or 130 if its grace runs out. That

@@ -2,7 +2,7 @@ stet 55 sha384:26ddffcae810c9e652173bd82c143449b901fbec22662ef3d37be99e9c436ea6b
 
 // All that this program may access. If its code needs more, stet check says what to add.
 limits src/main.stet
-  may read /proc/self/stat, /proc/sys/kernel/random/boot_id, /sys/class/power_supply
+  may read /proc/*/stat, /proc/sys/kernel/random/boot_id, /sys/class/power_supply
   may edit args
   may run anything
   only src/launcher may use exec.any_program, exec.any_env, exec.replace, system.any_setting

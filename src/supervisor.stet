@@ -28,7 +28,7 @@ type Supervisor {
   run: Session,
   child: exec.Child,
   grace: Duration,
-  asked_at: Duration? = none,  // when the latest request to stop was passed on
+  asked_at: Duration? = none,  // when the latest request to stop was dealt with
   ended_at: Duration? = none,  // when the program was first seen to have ended
   has_relay_failed: Bool = false,
 }
@@ -39,12 +39,28 @@ fn spawn(program: Text, arguments: [Text], take notes_end: net.Conn) -> exec.Sta
   started
 }
 
-fn Supervisor.forward(edit self, signal: SignalKind) {
+// Returns the signals that have come so far.
+fn waiting(signals: sockets.SignalQueue) -> List<SignalKind> {
+  var caught = List<SignalKind>()
+  while signals.next(0s) is some(signal) { caught.push(signal) }
+  caught
+}
+
+// The keeper can't tell who sent a signal, so it takes any that a key could have sent for a key's.
+// That holds in the background too, where a shell may have put the keeper since the key was
+// pressed.
+fn Supervisor.has_had(self, signal: SignalKind) -> Bool {
+  signal is :int | :quit and machine.shares_terminal_signals(Exec.pid(@child))
+}
+
+fn Supervisor.forward(edit self, signal: SignalKind, is_delivered: Bool) {
   is_request = signal is :term | :int
   if is_request { @run.note(:stop_requested(u8(signal.number))) }
 
   now = machine.time_since_boot()
-  if not Exec.has_ended(@child) and Exec.signal(@child, signal, false) is :failed(reason) {
+  if not is_delivered
+      and not Exec.has_ended(@child)
+      and Exec.signal(@child, signal, false) is :failed(reason) {
     Log.line("lastwords: the program can't be signaled: {reason}")
   } else if is_request {
     @asked_at = now
@@ -97,11 +113,11 @@ fn Supervisor.watch(edit self, pipe: net.Conn, signals: sockets.SignalQueue) -> 
     // that's waiting now counts, but not one that comes while an ended program's notes are written.
     var caught = List<SignalKind>()
     if received is some(signal) { caught.push(signal) }
-    while signals.next(0s) is some(signal) { caught.push(signal) }
+    caught.append(waiting(signals))
 
     if status is not :timed_out { @look_for_end() }
     @feed(chunk)
-    for signal in caught { @forward(signal) }
+    for signal in caught { @forward(signal, is_delivered: @has_had(signal)) }
     match status {
       :exited(code) => return :exited(u8(code))
       :killed(signal) => return :killed(u8(signal))
@@ -154,9 +170,11 @@ pub fn run(
   sockets.receive_signals(forwarded, signals => {
     :ok(pipe, notes_end) = Exec.pipe() else fail error.other("a pipe can't be made")
     var current = session.start(path, version, battery)
+    early = waiting(signals)  // The program wasn't there to get these.
     why = match spawn(program, arguments, notes_end) {
       :started(child) => {
         var supervisor = Supervisor { run: current, child, grace }
+        for signal in early { supervisor.forward(signal, is_delivered: false) }
         return supervisor.supervise(pipe, signals)
       }
       :not_runnable => none
