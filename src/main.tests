@@ -1279,3 +1279,27 @@ test "whatever fails while commands overlap on a bad header, the counted runs ar
     expect run_command("report notes").stderr == ""
   })
 }
+
+test "a steady battery doesn't wipe out the clues to a long hang" {
+  with_sleepy_tracker(() => {
+    set_cell(80)
+    keeper = start_command("record notes --battery cell")
+    keeper.type_text("note lost the phone\nbegin sync\nnote waiting for lock\n")
+    for _ in 0..18 { wait(10m) }
+    keeper.close_input()
+    expect keeper.wait_for_exit(1s) == 0
+    expect noted().filter(note => not note.starts_with("battery"))
+      == ["note lost the phone", "begin sync", "note waiting for lock", "end of input"]
+    expect not report_text().contains("damaged")
+  })
+}
+
+test "a row of readings keeps just over half the slots, and gives up its oldest for any note" {
+  with_note_file(() => {
+    remarks = List.filled_by(20, at => "note {at + 1}")
+    readings = List.filled_by(40, at => "battery {99 - at}")
+    record((remarks + readings).join("\n") + "\n")
+    expect noted()
+      == remarks[13..] + readings[32..].map(line => "{line}%, discharging") + ["end of input"]
+  })
+}
