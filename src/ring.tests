@@ -1,4 +1,5 @@
 import ./notes { Battery, Percent }
+import ./slots
 import ./trace { Trace }
 
 // Returns what the next start would find.
@@ -96,6 +97,56 @@ test "the slots say what the whole history would" (steps: List<(Step, Repeats)>)
         expect unfinished.count(name => name == job.name)
           <= history.unfinished.count(name => name == job.name)
       }
+    }
+  }
+}
+
+// Returns the numbers of the kept readings, by row. `written` has all of the run's events.
+fn rows_of(kept: [Note], written: [Event]) -> List<List<Int>> {
+  var rows: List<List<Int>> = [[]]
+  for number, event in written {
+    if event is not :battery(_) {
+      rows.push([])
+    } else if kept.any(note => note.number == number) {
+      rows[rows.size - 1].push(number)
+    }
+  }
+
+  rows
+}
+
+// These steps leave so few activities unfinished that none is ever forgotten.
+type Burst = readings(RowSize) | remarks(Repeats) | finished(Job)
+type Bursts = List<Burst> where it.size <= 12
+type RowSize = Int where 1 <= it <= 24
+
+test "a row with over half the slots pays for each new note, and otherwise the oldest note does" (
+  bursts: Bursts,
+  is_odd: Bool,
+) {
+  slot_count = if is_odd { 17 } else { 16 }
+  var ring = Ring.new(slot_count), written = List<Event>()
+  reading = Event.battery(Battery { percent: 80, power: :discharging })
+  events = bursts.flat_map(burst => match burst {
+    :readings(count) => List.filled(count, reading)
+    :remarks(count) => List.filled(count, Event.remark("tick"))
+    :finished(job) =>
+      List.filled_by(2, at => if at == 0 { Event.begin(job.name) } else { Event.end(job.name) })
+  })
+
+  for event in events {
+    before = ring.trace().notes
+    long_row = rows_of(before, written).filter(row => 2 * row.size > slot_count)
+    _ = ring.add(0s, event)
+    written.push(event)
+
+    latest_reading = written.find_last_where(each => each == reading)
+    found = slots.read_trace(slots.encode_all(1, ring), slot_count, 1)
+    lost = before.filter(note => not found.notes.has(note)).map(note => Int(note.number))
+    expect not found.is_damaged and lost.size == Int(before.size == slot_count)
+    if lost is [number] {
+      oldest = before.map(note => Int(note.number)).filter(each => each != latest_reading)[0]
+      expect number == if long_row is [row] { row[0] } else { oldest }
     }
   }
 }
