@@ -76,6 +76,9 @@
 - A new note replaces the oldest, other than unfinished activities, the latest battery reading and a
   standing mark. Unfinished activities may hold half the slots. Beyond that the oldest are
   forgotten, and the report says how many.
+- But if the slots are full and one row of readings holds more than half, any new note replaces that
+  row's oldest. Any other note that was written between two readings parts their rows, even if it's
+  the keeper's own, or has been replaced since.
 - An `end` has to repeat its `begin`'s whole label, and closes the newest activity that has it.
 - A line that makes no sense, or that's cut off before its newline, is kept as unrecognized. So is a
   mark or a reading whose line has more text after its first 256 bytes.

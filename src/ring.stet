@@ -3,6 +3,7 @@
 //
 // A note is released before the one that supersedes it is written, and released notes go oldest
 // first. So a `begin` never outlives its `end`, nor a shutdown mark the `begin` that withdrew it.
+// Only a long row of readings gives way out of turn, and nothing depends on an old reading.
 import ./history
 import ./notes { Event, Note }
 import ./trace { Trace }
@@ -12,13 +13,15 @@ part proofs/ring
 pub type SlotCount = Int where 16 <= it <= 256
 
 // A note is live if it's an unfinished `begin`, the latest battery reading or a standing mark.
-type Entry { note: Note, is_live: Bool }
+// Readings are in the same row if no other note was written between them.
+type Entry { note: Note, is_live: Bool, row: Size? }
 
 pub type Ring {
   pub readonly slot_count: SlotCount,
   pub readonly forgotten: Size = 0,  // as in a Trace
   entries: List<Entry> = [],         // by slot
   next_number: Size = 0,
+  row: Size = 0,  // the next reading's, which is how many other notes have been written
   pub readonly history: ProofOnly<history.History> = proof_only(history.History {}),
 }
   claim @entries.size <= @slot_count
@@ -32,6 +35,7 @@ pub type Ring {
   claim keeps_activities(@entries, @history.unfinished, @forgotten)
   claim tracks_mark(@entries, @history.mark)
   claim tracks_reading(@entries, @history.reading)
+  claim every entry in @entries { (entry.row is not none) == (entry.note.event is :battery(_)) }
 
 pub fn Ring.new(slot_count: SlotCount) -> Ring {
   claim result.history == history.History {} and result.forgotten == 0
@@ -89,6 +93,7 @@ pub fn Ring.changes_activities(self, event: Event) -> Bool {
 fn close(edit entries: [Entry], label: Str) -> Size? {
   claim entries.size == old entries.size and every at, was in old entries {
     entries[at].note == was.note
+      and entries[at].row == was.row
       and entries[at].is_live == (was.is_live and result != was.note.number)
   }
 
@@ -121,6 +126,7 @@ table supersedes(newer: Event, older: Event) -> Bool {
 fn release_superseded(edit entries: [Entry], event: Event) {
   claim entries.size == old entries.size and every at, was in old entries {
     entries[at].note == was.note
+      and entries[at].row == was.row
       and entries[at].is_live == (was.is_live and not supersedes(event, was.note.event))
   }
 
@@ -158,6 +164,30 @@ fn slot_to_reuse(entries: [Entry], slot_count: SlotCount) -> Size {
     is_needed = entry.is_live and not (is_crowded and entry.is_unfinished())
     (is_needed, entry.note.number)
   }) else panic("a full ring isn't empty")
+}
+
+// Returns the slot of the oldest reading in a row that holds more than half of them, if one does.
+fn start_of_long_row(entries: [Entry]) -> Size? {
+  claim if result is some(slot) {
+    slot < entries.size
+      and entries[slot].row is not none
+      and entries.count(entry => entry.row == entries[slot].row) > entries.size / 2
+      and every entry in entries {
+        entry.row != entries[slot].row or entries[slot].note.number <= entry.note.number
+      }
+  }
+
+  claim every row: Size {
+    if entries.count(entry => entry.row == row) > entries.size / 2 {
+      result is some(slot) and entries[slot].row == row
+    }
+  }
+
+  row = try entries
+    .filter_map(entry => entry.row)
+    .first_where(each => { entries.count(entry => entry.row == each) > entries.size / 2 })
+
+  entries.find_min_by(entry => (entry.row != row, entry.note.number))
 }
 
 // Whether the trace is what the next start finds if every slot was saved.
@@ -213,22 +243,34 @@ pub fn Ring.add(edit self, at: Duration, event: Event) -> Size {
   // No amount of chatter pushes an activity out. Only a crowd of other unfinished ones does.
   claim if (old @history).unfinished.size <= @slot_count / 2 { @forgotten == old @forgotten }
 
+  // A row that holds over half the slots costs no note but its own oldest.
+  claim every row: Size {
+    if old @entries.size == @slot_count
+        and (old @entries).count(entry => entry.row == row) > @slot_count / 2 {
+      (old @entries)[result].row == row and every was in old @entries {
+        was.row != row or (old @entries)[result].note.number <= was.note.number
+      }
+    }
+  }
+
   proof unfinished_slots_are_few(@entries, @history.unfinished)
   closes = if event is :end(label) { close(edit @entries, label) } else { none }
   release_superseded(edit @entries, event)
   added = Entry {
     note: Note { number: @next_number, at, event, closes },
     is_live: event is :begin(_) | :battery(_) | :shutdown,
+    row: if event is :battery(_) { @row } else { none },
   }
 
   @next_number += 1
+  if added.row is none { @row += 1 }
   @history = proof_only(@history.followed_by(added.note))
   if @entries.size < @slot_count {
     @entries.push(added)
     return @entries.size - 1
   }
 
-  slot = slot_to_reuse(@entries, @slot_count)
+  slot = start_of_long_row(@entries) else slot_to_reuse(@entries, @slot_count)
   if @entries[slot].is_unfinished() { @forgotten += 1 }
   @entries[slot] = added
   slot

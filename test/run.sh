@@ -188,3 +188,12 @@ expect_text out lived
 )
 sleep 1.5
 [ ! -e outlived ] || fail "the program outlived its keeper"
+
+# A row of readings gives up its own oldest, so the clues before it stay.
+check 134 "crashed with SIGABRT" '
+  printf "note lost the phone\nbegin sync\nnote waiting for lock\n" >&3
+  yes "battery 80" | head -n 100 >&3
+  kill -ABRT $$'
+set --
+for _ in $(seq 28); do set -- "$@" "battery 80%, discharging"; done
+expect_notes "note lost the phone" "begin sync" "note waiting for lock" "$@" "ended by SIGABRT"
