@@ -1,12 +1,5 @@
 # Notes
 
-## Open questions about the spec
-- Should a repeated `begin`, or a repeated `end` that finishes an activity, be counted too? The
-  ticket on repeated lines only leaves out battery readings, but rule 4 outranks it. Each such line
-  starts or finishes an activity of its own, and a count may be overwritten, or die with the keeper.
-  So they keep their notes, and a loop that only writes `begin connect` still fills the slots. To
-  count them, rule 4 would have to treat a streak of `begin`s as one activity.
-
 ## Rules that must always hold
 1. Each ended run is counted exactly once, even if the next run dies while examining it.
 2. A flood of one failure never evicts another group's only example.
