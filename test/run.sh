@@ -184,10 +184,11 @@ expect_text out lived
   trap '' PIPE
   signal_keeper TERM 143 "note relayed" 'echo "note relayed" >&3; exec sleep 100'
   expect_verdict "orderly shutdown"
-  signal_keeper KILL 137 "note doomed" 'echo "note doomed" >&3; sleep 1; touch outlived'
+  signal_keeper KILL 137 "note doomed" 'echo $$ > doomed; echo "note doomed" >&3; exec sleep 100'
 )
-sleep 1.5
-[ ! -e outlived ] || fail "the program outlived its keeper"
+is_running() { grep -qs '^State:.[^Z]' "/proc/$(cat doomed)/status"; }
+for _ in $(seq 100); do is_running && sleep 0.1; done
+! is_running || fail "the program outlived its keeper"
 
 # A row of readings gives up its own oldest, so the clues before it stay.
 check 134 "crashed with SIGABRT" '

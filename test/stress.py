@@ -92,6 +92,14 @@ def fill_largest_file(runs):
 
     assert lastwords("retire", "largest", "200") == "retired 200 groups\n"
     assert report("largest")["groups"] == exported["groups"][200:]
+
+    with open("largest", "r+b", buffering=0) as file:
+        header = file.read(4096)
+        os.pwrite(file.fileno(), bytes(4096), 0)
+        assert report("largest")["groups"] == exported["groups"][200:]
+        lastwords("record", "largest")
+        assert os.pread(file.fileno(), 4096, 0) == header
+
     assert os.path.getsize("largest") == size
 
 
