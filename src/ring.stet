@@ -185,7 +185,7 @@ fn start_of_long_row(entries: [Entry]) -> Size? {
 
   row = try entries
     .filter_map(entry => entry.row)
-    .first_where(each => { entries.count(entry => entry.row == each) > entries.size / 2 })
+    .first_where(each => entries.count(entry => entry.row == each) > entries.size / 2)
 
   entries.find_min_by(entry => (entry.row != row, entry.note.number))
 }
