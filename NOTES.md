@@ -89,7 +89,8 @@
   killed if its keeper is.
 - A program that's missing gives exit code 127, and one that can't be run gives 126.
 - With SIGPIPE ignored, `run`'s child is briefly /bin/sh and then `lastwords --relay`, before it
-  becomes the program. That flag isn't for users.
+  becomes the program. That flag isn't for users. A relay that fails writes `\0not started\0` to
+  descriptor 3, so a program that writes just that and then exits counts as not started.
 - `record` exits with 0 at the end of its input, or with 143 or 130 if its grace runs out. That
   counts as the end of its input, and so does a read that fails, so neither is a flat battery.
 - The battery is read every 30 seconds, and noted when it changes or every five minutes. A status
