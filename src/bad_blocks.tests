@@ -3,6 +3,7 @@ import io
 import system { FakeDisk, FakeLog }
 import unix
 import ./catalog { Capacity, Signature }
+import ./fixtures { create_note_file, record_events, set_boot }
 import ./note_file { Settings }
 import ./notes { Battery, Event, Percent }
 import ./recorder
@@ -18,33 +19,20 @@ type Layout { left: Int, right: Int, end: Int }
 
 fn Layout.is_in_slots(self, block: Int) -> Bool { 1 <= block < @left }
 
-fn set_boot(digit: Str) {
-  Fs.files["/proc/sys/kernel/random/boot_id"] = copy digit.repeat(32).bytes
-}
-
-fn create(slots: SlotCount) -> Layout {
+fn create_with_layout(slots: SlotCount) -> Layout {
   set_boot("a")
-  note_file.create("notes", Settings { slots, examples: 8, low_battery: 5 })
+  create_note_file(slots)
   left = 1 + (slots * 128).ceil_div(block_bytes)
   end = io.read("notes").size / block_bytes
   Layout { left, right: (left + end) / 2, end }
 }
 
 fn record_on(edit worn: WornDisk, events: [Event]) {
-  with Disk = edit worn {
-    var keeper = recorder.start("notes")
-    for event in events { keeper.note(event) }
-    expect not keeper.is_behind()
-  }
+  with Disk = edit worn { record_events(events) }
 }
 
 fn report_on(edit worn: WornDisk) -> Snapshot {
   with Disk = edit worn { snapshot.read("notes") }
-}
-
-fn record(events: [Event]) {
-  var sound = WornDisk {}
-  record_on(edit sound, events)
 }
 
 fn report() -> Snapshot { snapshot.read("notes") }
@@ -57,8 +45,8 @@ const crash: List<Event> = [:begin("sync"), :killed(11)]
 const crash_in_sync = Signature { ending: :crashed(11), activity: "sync" }
 
 fn create_with_three_crashes(slots: SlotCount) -> Layout {
-  layout = create(slots)
-  for _ in 0..3 { record(crash) }
+  layout = create_with_layout(slots)
+  for _ in 0..3 { record_events(crash) }
   layout
 }
 
@@ -122,7 +110,7 @@ test "no damage to one block loses a counted run or a setting, and a start mends
   settings = Settings { slots, examples, low_battery }
   set_boot("a")
   note_file.create("notes", settings)
-  for _ in 0..2 { record(crash) }
+  for _ in 0..2 { record_events(crash) }
   (sound, counted) = (io.read("notes"), report().catalog)
   block = Int(pick else 0) % (sound.size / block_bytes)
   damage(block, how)
@@ -132,7 +120,7 @@ test "no damage to one block loses a counted run or a setting, and a start mends
   if block == 0 { expect Log.lines.size == Int(damaged != sound) }
   expect note_file.load(io.open("notes")).settings == settings
 
-  record([])
+  record_events([])
   mended = io.read("notes")
   expect mended.size == sound.size and mended[..block_bytes] == sound[..block_bytes]
   expect report().catalog.total == 2 and groups()[0].0 == crash_in_sync
@@ -174,20 +162,20 @@ test "a file that isn't a note file is refused and left alone, even if it has on
 
   io.save("notes", foreign)
   expect report() fails _
-  expect record([]) fails _
+  expect record_events([]) fails _
   expect recorder.retire("notes", 0) fails _
   expect io.read("notes") == foreign
 }
 
 test "a start gets past bad slots, however many slots there are" {
-  layout = create(each(16..=256))
+  layout = create_with_layout(each(16..=256))
   var worn = WornDisk { bad: List.filled_by(layout.left - 1, index => 1 + index) }
   record_on(edit worn, [:shutdown])
   expect worn.bad.is_empty() and report().uncounted?.ending == :orderly
 }
 
 test "a block that goes bad during a run is mended when the notes are retried" {
-  _ = create(each(16, 33))
+  _ = create_with_layout(each(16, 33))
   var keeper = recorder.start("notes"), worn = WornDisk { bad: [1] }
   with Disk = edit worn {
     for event in crash { keeper.note(event) }
@@ -219,9 +207,9 @@ fn used_blocks(layout: Layout) -> Int? {
 
 // The counts take up two blocks, and the next start's take up a third.
 fn create_with_long_counts() -> Layout {
-  layout = create(100)
+  layout = create_with_layout(100)
   chatter = List.filled(98, Event.remark("x".repeat(notes.max_label_bytes)))
-  for _ in 0..2 { record(chatter + crash) }
+  for _ in 0..2 { record_events(chatter + crash) }
   expect used_blocks(layout) == 2
   layout
 }
@@ -262,10 +250,10 @@ test "if the disk refuses a whole block too, the start fails, and the counts are
 test "a run with notes that can't be read is never orderly or flat, and has no activity" (
   events: List<Event>,
 ) {
-  _ = create(64)
+  _ = create_with_layout(64)
   low = Event.battery(Battery { percent: 1, power: :discharging })
   ticks = List.filled(each(0, 32), Event.remark("tick"))
-  record(ticks + events + [Event.begin("sync"), each(Event.shutdown, low, :killed(11))])
+  record_events(ticks + events + [Event.begin("sync"), each(Event.shutdown, low, :killed(11))])
   set_boot("b")
 
   var worn = WornDisk { bad: [each(1, 2)] }
@@ -294,12 +282,12 @@ fn start_until_power_cut(edit worn: WornDisk, after: Changes, seed: u8) {
 }
 
 test "no bad block loses a counted run, or gets one counted twice" (rounds: Rounds) {
-  layout = create(16)
+  layout = create_with_layout(16)
   Disk.garbles_torn_writes = true
   var crashes = 0, starts = 0
   for round in rounds {
     var worn = WornDisk {}
-    record(crash)
+    record_events(crash)
     start_until_power_cut(edit worn, 2 * round.writes_before, 0)
     counted = report().catalog.total
 

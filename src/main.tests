@@ -9,6 +9,7 @@ import server/scenarios {
   CommandResult, HostProcess, check_all_or_nothing, power_loss, read_file_bytes, run_command,
   set_disk_fault, start_command, wait, write_file,
 }
+import ./fixtures { set_boot }
 import ./worn_disk { WornDisk }
 
 with scenarios
@@ -46,10 +47,6 @@ fn with_note_file(scene: fn()) {
     expect run_command("init notes --slots 16 --examples 8").exit_code == 0
     scene()
   })
-}
-
-fn set_boot(digit: Str) {
-  write_file("/proc/sys/kernel/random/boot_id", digit.repeat(32))
 }
 
 fn record(lines: Str) {

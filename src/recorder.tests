@@ -1,17 +1,9 @@
 import system { FakeDisk }
 import unix
 import ./ending { Ending }
-import ./note_file { Settings }
+import ./fixtures { create_note_file, record_events, set_boot }
 
 with Fs, Disk, FileInfo, FileControl = FakeDisk.new(), Process = unix.FakeProcess.new()
-
-fn create() {
-  note_file.create("notes", Settings { slots: 16, examples: 8, low_battery: 5 })
-}
-
-fn set_boot(digit: Str) {
-  Fs.files["/proc/sys/kernel/random/boot_id"] = copy digit.repeat(32).bytes
-}
 
 fn saved_ledger() -> Ledger { note_file.load(io.open("notes")).ledger }
 
@@ -21,29 +13,24 @@ fn saved_events() -> List<Event> {
   note_file.read_slots(file, contents.settings, contents.ledger).notes.map(note => note.event)
 }
 
-fn record(events: [Event]) {
-  var recorder = start("notes")
-  for event in events { recorder.note(event) }
-}
-
 fn counts() -> List<(Ending, Int)> {
   saved_ledger().catalog.groups.map(group => (group.signature.ending, Int(group.count)))
 }
 
 test "a note outlasts a power cut, and the next start files it and wipes the slots" {
-  create()
+  create_note_file()
   set_boot("a")
-  record([:begin("gps fix")])
+  record_events([:begin("gps fix")])
   Disk.restart(each(0..10))
   set_boot("b")
-  record([])
+  record_events([])
   expect counts() == [(:unknown(:rebooted), 1)]
   expect saved_ledger().catalog.groups[0].signature.activity == "gps"
   expect saved_events() == []
 }
 
 test "only one keeper has the file at a time" {
-  create()
+  create_note_file()
   var first = start("notes")
   expect start("notes") fails e and "{e}".contains("another keeper is using it")
   first.note(:shutdown)
@@ -51,7 +38,7 @@ test "only one keeper has the file at a time" {
 }
 
 test "notes that the disk refused are saved once it works again" {
-  create()
+  create_note_file()
   var recorder = start("notes")
   Disk.failing_syncs = 2
   recorder.note(:begin("a"))
@@ -64,10 +51,10 @@ test "notes that the disk refused are saved once it works again" {
 }
 
 test "a file that has taken the note file's place isn't written to" {
-  create()
+  create_note_file()
   var recorder = start("notes")
   io.remove("notes")
-  create()
+  create_note_file()
   before = io.read("notes")
   Disk.failing_syncs = 1
   for _ in 0..3 { recorder.note(:shutdown) }
@@ -75,10 +62,10 @@ test "a file that has taken the note file's place isn't written to" {
 }
 
 test "a full disk doesn't stop the notes" {
-  create()
+  create_note_file()
   Fs.free_bytes = 0
-  record([:shutdown])
-  record([:begin("a")])
+  record_events([:shutdown])
+  record_events([:begin("a")])
   expect counts() == [(:orderly, 1)] and saved_events() == [:begin("a")]
 }
 
@@ -88,8 +75,8 @@ type Death = failure(after: Changes) | power_cut(after: Changes, seed: u8)
 type Deaths = List<Death> where it.size <= 6
 
 test "a crash is counted once, however the starts that examine it die" (deaths: Deaths) {
-  create()
-  record([:begin("sync"), :killed(11)])
+  create_note_file()
+  record_events([:begin("sync"), :killed(11)])
   Disk.garbles_torn_writes = true
   var on_record = 0  // These starts got as far as saving their number.
   for death in deaths {
@@ -98,13 +85,13 @@ test "a crash is counted once, however the starts that examine it die" (deaths: 
       :power_cut(after, _) => Disk.power_loss_after = after
     }
 
-    record([]) catch _ {}
+    record_events([]) catch _ {}
     Disk.failing_changes = []
     if death is :power_cut(_, seed) { Disk.restart(seed) }
     if death is :failure(after) | :power_cut(after, _) and after >= 4 { on_record += 1 }
   }
 
-  record([])
+  record_events([])
   state = saved_ledger()
   expect counts()[0] == (:crashed(11), 1)
   expect state.catalog.groups[0].first.trace.notes.size == 2
@@ -114,10 +101,10 @@ test "a crash is counted once, however the starts that examine it die" (deaths: 
 }
 
 test "an activity isn't blamed because the slot with its end has rotted" {
-  create()
-  record([:begin("sync"), :end("sync"), :killed(11)])
+  create_note_file()
+  record_events([:begin("sync"), :end("sync"), :killed(11)])
   io.open_to_write("notes").write_at(note_file.slots_offset + slots.slot_bytes + 10, "rot")
-  record([])
+  record_events([])
   expect counts() == [(:crashed(11), 1)]
   expect saved_ledger().catalog.groups[0].signature.activity is none
 }
@@ -125,7 +112,7 @@ test "an activity isn't blamed because the slot with its end has rotted" {
 // The `end` reaches the disk. While the disk is failing, its slot and its `begin`'s are both
 // reused.
 test "nor because the power is cut while the slots are catching up" {
-  create()
+  create_note_file()
   var recorder = start("notes")
   ticks = List.filled(3, Event.remark("tick"))
   for event in [Event.begin("sync")] + ticks + [Event.end("sync")] { recorder.note(event) }
@@ -137,6 +124,6 @@ test "nor because the power is cut while the slots are catching up" {
   Disk.power_loss_after = 1
   recorder.catch_up()
   Disk.restart(each(0..60))
-  record([])
+  record_events([])
   expect saved_ledger().catalog.groups[0].signature.activity is none
 }

@@ -1,13 +1,9 @@
 import system { FakeDisk }
 import unix
-import ./note_file { Settings }
+import ./fixtures { create_note_file }
 import ./recorder
 
 with Fs, Disk, FileInfo, FileControl = FakeDisk.new(), Process = unix.FakeProcess.new()
-
-fn create() {
-  note_file.create("notes", Settings { slots: 16, examples: 8, low_battery: 5 })
-}
 
 // Shows the file as it was `earlier`, until a keeper's writes all land in the middle of one read.
 // That one gets stripes of the old bytes and the new, as it may on Linux. Calls that each go
@@ -62,14 +58,14 @@ fn read_overtaken(earlier: [u8], reads_left: Int, stripe_bytes: Int) -> Snapshot
 }
 
 test "a start's save in the middle of a read isn't taken for damaged counts" {
-  create()
+  create_note_file()
   earlier = io.read("notes")
   _keeper = recorder.start("notes")
   expect read_overtaken(earlier, reads_left: 1, stripe_bytes: 8) == read("notes")
 }
 
 test "notes that are written in the middle of a read aren't taken for damaged ones" {
-  create()
+  create_note_file()
   var keeper = recorder.start("notes")
   earlier = io.read("notes")
   for _ in 0..2 { keeper.note(:remark("tick")) }
@@ -80,7 +76,7 @@ test "notes that are written in the middle of a read aren't taken for damaged on
 fn Snapshot.notes_and_counts(self) -> (Catalog, Example?) { (@catalog, @uncounted?.example) }
 
 test "whichever read a keeper overtakes, the report is of the file before or after" {
-  create()
+  create_note_file()
   var keeper = recorder.start("notes")
   for _ in 0..each(1, 20) { keeper.note(:begin("sync")) }
   earlier = io.read("notes")
@@ -97,7 +93,7 @@ test "whichever read a keeper overtakes, the report is of the file before or aft
 }
 
 test "damage that's really there is still reported" {
-  create()
+  create_note_file()
   var keeper = recorder.start("notes")
   keeper.note(:begin("sync"))
   io.open_to_write("notes").write_at(note_file.slots_offset + 10, "rot")
@@ -105,7 +101,7 @@ test "damage that's really there is still reported" {
 }
 
 test "a crashed run isn't still running because another keeper has just taken the file" {
-  create()
+  create_note_file()
   recorder.start("notes").note(:killed(11))
   starting = io.open_to_write("notes")
   expect Disk.lock(starting.handle, 0, 1, :exclusive) is :done

@@ -3,7 +3,7 @@ import exec { Script, Scripts }
 import io
 import server/scenarios { set_disk_fault, start_command, wait, write_file }
 import ./ending { Ending }
-import ./note_file { Settings }
+import ./fixtures { create_note_file }
 import ./snapshot
 
 with scenarios
@@ -14,7 +14,7 @@ const grace = 100ms
 // A simulated child can't write to descriptor 3, so this puts its lines in the pipe for it.
 fn keeper_main() -> u8 {
   sockets.receive_signals(forwarded, signals => {
-    note_file.create("notes", Settings { slots: 16, examples: 8, low_battery: 5 })
+    create_note_file()
     :ok(pipe, notes_end) = Exec.pipe() else panic("no pipe")
     _ = Net.write(notes_end, io.read("lines"))
     :started(child) = spawn("tracker", [], notes_end) else panic("no child")
