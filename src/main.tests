@@ -9,12 +9,17 @@ import server/scenarios {
   CommandResult, HostProcess, check_all_or_nothing, power_loss, read_file_bytes, run_command,
   set_disk_fault, start_command, wait, write_file,
 }
+import ./end_to_end/helpers {
+  Job, Line, Seconds, group_after_reset, headings, noted, outline, record, record_three_runs,
+  report_text, retire_through, run_exiting_with, run_three_releases, set_cell, start_recording,
+  wipe_header, with_note_file, with_sleepy_tracker, with_three_failures,
+}
 import ./fixtures { set_boot }
 import ./worn_disk { WornDisk }
 
 with scenarios
 
-fn with_machine(scene: fn()) { scenarios.run(main, autostart: false, scene) }
+pub fn with_machine(scene: fn()) { scenarios.run(main, autostart: false, scene) }
 
 test "init reserves the space, and never replaces a file" {
   with_machine(() => {
@@ -39,32 +44,6 @@ test "report reads a new file, and refuses any other kind" {
     expect run_command("report missing").exit_code == 125
     expect run_command(each("report ''", "report -", "record notes --battery=")).exit_code == 2
   })
-}
-
-fn with_note_file(scene: fn()) {
-  with_machine(() => {
-    set_boot("a")
-    expect run_command("init notes --slots 16 --examples 8").exit_code == 0
-    scene()
-  })
-}
-
-fn record(lines: Str) {
-  expect run_command("record notes", input: lines) == CommandResult {}
-}
-
-fn report_text() -> Text { run_command("report notes").stdout }
-
-// Returns the lines of the report that aren't part of an example.
-fn headings() -> List<Text> {
-  report_text().lines().filter(line => line != "" and not line.starts_with(" ")).map(it => Text(it))
-}
-
-fn start_recording(lines: Str) -> HostProcess {
-  keeper = start_command("record notes")
-  keeper.type_text(lines)
-  wait(1s)
-  keeper
 }
 
 test "each start counts the run before it" {
@@ -128,10 +107,7 @@ test "a low battery isn't blamed for a run that the keeper gave up waiting for" 
     keeper = start_recording("battery 3\nbegin gps\n")
     keeper.signal(:term)
     expect keeper.wait_for_exit(11s) == 143
-    power_loss()
-    set_boot("b")
-    record("")
-    expect headings()[1] == "1 x unknown (the notes ended with no shutdown mark) during gps"
+    expect group_after_reset() == "1 x unknown (the notes ended with no shutdown mark) during gps"
   })
 }
 
@@ -223,10 +199,7 @@ test "the keeper watches the battery run down while the program says nothing" {
     expect report_text().contains("battery: 50%, discharging")
     write_file("/sys/class/power_supply/cell/capacity", "2\n")
     wait(31s)
-    power_loss()
-    set_boot("b")
-    record("")
-    expect headings()[1] == "1 x battery ran out"
+    expect group_after_reset() == "1 x battery ran out"
   })
 }
 
@@ -234,10 +207,7 @@ test "a low reading isn't blamed for a power cut long after the program fell sil
   with_note_file(() => {
     _ = start_recording("battery 2\n")
     wait(1h)
-    power_loss()
-    set_boot("b")
-    record("")
-    expect headings()[1] == "1 x unknown (the machine had rebooted)"
+    expect group_after_reset() == "1 x unknown (the machine had rebooted)"
     expect report_text().count("no recent battery reading") == 1
   })
 }
@@ -278,7 +248,6 @@ test "run's grace has to be a length of time" {
 }
 
 // Requests come on whole seconds and the exit half a second after one, so there are no ties.
-type Seconds = Int where 1 <= it <= 200
 type Requests = List<(Seconds, Request)> where it.size <= 4
 type Request = term | int | hup
 
@@ -396,19 +365,7 @@ fn main_on_worn_disk() -> u8 {
   with Disk = WornDisk { bad: listed.words().filter_map(word => word.to_int()) } { main() }
 }
 
-// In a default file, block 0 is the header, 1 has the slots, and the copies begin at 2 and 14.
-fn with_three_failures(bad_blocks: Str, scene: fn()) {
-  scenarios.run(main_on_worn_disk, autostart: false, () => {
-    set_boot("a")
-    Exec.register("quitter", Script { code: 3 })
-    Exec.register("tracker", Script {})
-    write_file("bad", "")
-    expect run_command("init notes").exit_code == 0
-    for _ in 0..3 { expect run_command("run notes quitter").exit_code == 3 }
-    write_file("bad", bad_blocks)
-    scene()
-  })
-}
+pub fn with_worn_machine(scene: fn()) { scenarios.run(main_on_worn_disk, autostart: false, scene) }
 
 test "a block that can't be read stops neither a report nor the program" {
   with_three_failures(each("0", "1", "2", "14", "13", "25", "13 25"), () => {
@@ -434,23 +391,9 @@ test "a file whose counts can't be read in either copy is refused, and left as i
   })
 }
 
-type Job = gps | sync
-type Line = begin(Job) | end(Job) | low_battery | full_battery | shutdown | chatter | streak
 type Lines = List<Line> where it.size <= 8  // So no activity is crowded out of 16 slots.
 type Stop = end_of_input | kill | power_cut
 type Runs = List<(Lines, Stop)> where it.size <= 6
-
-fn Line.text(self) -> Text {
-  match self {
-    :begin(job) => "begin {job.name} now\n"
-    :end(job) => "end {job.name} now\n"
-    :low_battery => "battery 5\n"
-    :full_battery => "battery 100\n"
-    :shutdown => "shutdown\n"
-    :chatter => List.filled_by(17, at => "note tick {at}\n").join("")
-    :streak => "note retry\n".repeat(101)
-  }
-}
 
 // Works out a run's group from all its lines, as README.md describes it.
 fn expected_group(lines: [Line], stop: Stop) -> Text {
@@ -509,24 +452,6 @@ test "the report agrees with a list of every run, and the file keeps its size" (
   })
 }
 
-// Returns the report without its notes and times.
-fn outline() -> Text {
-  kept = report_text().lines().filter(line => not line.starts_with("    "))
-  kept.map(line => Text(line.cut_text(", started").0)).join("\n")
-}
-
-fn run_false(options: Str, code: u8 = 1) {
-  Exec.register("false", Script { code })
-  expect run_command("run notes {options} false").exit_code == code
-}
-
-fn run_three_releases() {
-  for version in ["1.2", "1.2", "1.3"] { run_false("--firmware {version}") }
-  for version in ["1.3", "1.4"] {
-    expect run_command("record notes --firmware {version}", input: "shutdown\n") == CommandResult {}
-  }
-}
-
 test "a run is counted under the version that its own start was given" {
   with_note_file(() => {
     run_three_releases()
@@ -552,9 +477,9 @@ test "a run is counted under the version that its own start was given" {
 
 test "four versions are listed, and examples keep the others" {
   with_note_file(() => {
-    for version in "A B A C D E B".words() { run_false("--firmware {version}") }
-    run_false("")
-    run_false("--firmware F")
+    for version in "A B A C D E B".words() { run_exiting_with(1, "--firmware {version}") }
+    run_exiting_with(1)
+    run_exiting_with(1, "--firmware F")
     expect outline() == """
       8 runs counted: 8 exited
       Firmware C, last in run 4: 1 exited
@@ -586,14 +511,14 @@ test "a wrong version exits with 2, and isn't a run" {
 test "any other is taken as it is" {
   with_note_file(() => {
     version = each("1".repeat(32), "-rc1", "--", "--help", "a=b")
-    run_false(each("--firmware {version}", "--firmware={version}"))
+    run_exiting_with(1, each("--firmware {version}", "--firmware={version}"))
     expect outline().ends_with("notes: run 1, firmware {version}")
   })
 }
 
 test "whatever fails in a start, no run is put down to another's version" {
   with_note_file(() => {
-    run_false("--firmware old")
+    run_exiting_with(1, "--firmware old")
     _ = simulate(() => run_command("record notes --firmware new", input: "shutdown\n"))
     _ = run_command("record notes --firmware newest")
     found = outline()
@@ -649,7 +574,7 @@ fn write_earlier_file() {
 test "an earlier release's file gets versions in place, and keeps all that it had" {
   with_note_file(() => {
     write_earlier_file()
-    for _ in 0..2 { run_false("--firmware 2.0") }
+    for _ in 0..2 { run_exiting_with(1, "--firmware 2.0") }
     expect read_file_bytes("notes")?.size == 40_960
     expect outline() == """
       6 runs counted: 1 crashed, 5 exited
@@ -671,12 +596,6 @@ test "an earlier release's file gets versions in place, and keeps all that it ha
         notes: run 7, firmware 2.0
       """
   })
-}
-
-fn retire_through(run: Int) -> Text {
-  result = run_command("retire notes {run}")
-  expect result.exit_code == 0 and result.stderr == ""
-  result.stdout
 }
 
 test "retire removes the groups that have had no run since" {
@@ -728,7 +647,7 @@ test "retire works beside a keeper, and a failure that returns starts a new grou
     expect headings().last() == "Not counted until the next start: still running"
     expect keeper.wait_for_exit(2m) == 1
 
-    run_false("", code: 0)
+    run_exiting_with(0)
     expect outline() == """
       6 runs counted: 2 orderly, 4 exited
       Retired: 2 orderly, 3 exited
@@ -748,9 +667,9 @@ test "retire works beside a keeper, and a failure that returns starts a new grou
 
 test "a run that had no room stays ungrouped, and the next like it gets a freed place" {
   with_note_file(() => {
-    for code in [1, 2, 3, 3] { run_false("--firmware 2.0", u8(code)) }
+    for code in [1, 2, 3, 3] { run_exiting_with(u8(code), "--firmware 2.0") }
     expect retire_through(3) == "retired 2 groups\n"
-    run_false("", code: 0)
+    run_exiting_with(0)
     expect outline() == """
       4 runs counted: 4 exited
       With no room for a group: 1 exited
@@ -807,11 +726,6 @@ test "retire is all or nothing" {
   })
 }
 
-// Runs 1 and 2 are counted, each in its own group. Run 3 isn't yet, and is like run 1.
-fn record_three_runs() {
-  for lines in ["shutdown\n", "begin sync\n", "shutdown\n"] { record(lines) }
-}
-
 // Whether a `retire` through run 2 and a start are both wholly done, in either order.
 fn is_retired_and_counted(removed: Int) -> Bool {
   found = headings()
@@ -852,7 +766,7 @@ test "a start and several retires at once remove each group once, and lose no ru
 
 test "whatever fails while they overlap, each run is still counted once" {
   with_note_file(() => {
-    run_false("")
+    run_exiting_with(1)
     record_three_runs()
     commands = ["retire notes 3", "record notes", "retire notes 1"]
     _ = simulate(() => tasks.map_index(3, at => run_command(commands[at])))
@@ -866,14 +780,6 @@ test "whatever fails while they overlap, each run is still counted once" {
     expect found[1] == "Retired: 1 orderly, 1 exited, 1 unknown"
       or (found[1] == "Retired: 1 exited, 1 unknown" and found.has("2 x orderly shutdown"))
   })
-}
-
-// Returns the report's notes, without their times.
-fn noted() -> List<Text> {
-  report_text()
-    .lines()
-    .filter(line => line.starts_with("     "))
-    .filter_map(line => line.cut_text("s  ").1.map(it => Text(it)))
 }
 
 fn times(line: Str, count: Size) -> Text { "{line}\n".repeat(count) }
@@ -996,10 +902,7 @@ test "a streak doesn't get a low reading blamed once it's too old" {
     wait(age)
     keeper.type_text("note retry\n")
     wait(1s)
-    power_loss()
-    set_boot("b")
-    record("")
-    expect headings()[1] == "1 x {verdict}"
+    expect group_after_reset() == "1 x {verdict}"
   })
 }
 
@@ -1046,31 +949,11 @@ fn main_on_sleepy_machine() -> u8 {
   with Process = SleepyMachine {} { main() }
 }
 
+pub fn with_sleepy_machine(scene: fn()) {
+  scenarios.run(main_on_sleepy_machine, autostart: false, scene)
+}
+
 fn sleep_for(time: Duration) { scenarios.move_clock(time) }
-
-fn set_cell(percent: Int, status: Str = "Discharging") {
-  write_file("cell/capacity", "{percent}\n")
-  write_file("cell/status", "{status}\n")
-}
-
-fn with_sleepy_tracker(scene: fn()) {
-  scenarios.run(main_on_sleepy_machine, autostart: false, () => {
-    set_boot("a")
-    set_cell(4)
-    Exec.register("tracker", Script { steps: [:sleep(24h)] })
-    expect run_command("init notes").exit_code == 0
-    scene()
-  })
-}
-
-// Returns the group of a run that's cut off now by a reboot.
-fn group_after_reset() -> Text {
-  power_loss()
-  set_disk_fault(:ok)
-  set_boot("b")
-  record("")
-  headings()[1]
-}
 
 test "a reset after a night on the charger isn't a flat battery" {
   with_sleepy_tracker(() => {
@@ -1226,11 +1109,6 @@ test "one flipped bit in the header stops neither a report nor the program" {
     expect run_command("run notes tracker").exit_code == 0 and Exec.calls.size == 4
     expect headings()[0] == "3 runs counted: 3 exited"
   })
-}
-
-fn wipe_header() {
-  contents = read_file_bytes("notes") else panic("there's a file")
-  write_file("notes", List.filled(4096, u8(0)) + contents[4096..])
 }
 
 test "an earlier release's file can lose its header from its next start on" {
