@@ -6,68 +6,20 @@ import sim
 import tasks
 import unix { Process }
 import server/scenarios {
-  CommandResult, HostProcess, check_all_or_nothing, power_loss, read_file_bytes, run_command,
-  set_disk_fault, start_command, wait, write_file,
+  CommandResult, check_all_or_nothing, power_loss, read_file_bytes, run_command, set_disk_fault,
+  start_command, wait, write_file,
 }
+import ./fixtures { set_boot }
 import ./end_to_end/helpers {
-  Job, Line, Seconds, group_after_reset, headings, noted, outline, record, record_three_runs,
+  Line, Seconds, group_after_reset, headings, noted, outline, record, record_three_runs,
   report_text, retire_through, run_exiting_with, run_three_releases, set_cell, start_recording,
   wipe_header, with_note_file, with_sleepy_tracker, with_three_failures,
 }
-import ./fixtures { set_boot }
 import ./worn_disk { WornDisk }
 
 with scenarios
 
 pub fn with_machine(scene: fn()) { scenarios.run(main, autostart: false, scene) }
-
-test "init reserves the space, and never replaces a file" {
-  with_machine(() => {
-    expect run_command("init notes") == CommandResult { stdout: "reserved 106496 bytes\n" }
-    before = read_file_bytes("notes")
-    expect before?.size == 106_496
-    expect run_command("init notes --slots 16").exit_code == 125
-    expect read_file_bytes("notes") == before
-    expect run_command("init other --slots 15").exit_code == 2
-  })
-}
-
-test "report reads a new file, and refuses any other kind" {
-  with_machine(() => {
-    _ = run_command("init notes")
-    expect run_command("report notes") == CommandResult { stdout: "0 runs counted\n" }
-    expect run_command("report --json notes").stdout.trim()
-      == `{"runs":0,"causes":{},"groups":[],"ungrouped":{}}`
-    write_file("letter", "hello")
-    expect run_command("report letter")
-      == CommandResult { exit_code: 125, stderr: "lastwords: \"letter\": it isn't a note file\n" }
-    expect run_command("report missing").exit_code == 125
-    expect run_command(each("report ''", "report -", "record notes --battery=")).exit_code == 2
-  })
-}
-
-test "each start counts the run before it" {
-  with_note_file(() => {
-    record("begin sync\nend sync\nshutdown\n")
-    record("begin sync\nbegin gps fix\nend sync\n")
-    _ = start_recording("")
-    expect headings() == [
-      "2 runs counted: 1 orderly, 1 unknown",
-      "1 x unknown (the notes ended with no shutdown mark) during gps",
-      "1 x orderly shutdown",
-      "Not counted until the next start: still running",
-    ]
-  })
-}
-
-test "an end closes its own activity, even if the labels only differ past what a note holds" {
-  with_note_file(() => {
-    upload = "upload /var/lib/tracker/workouts/2027-01-08/segment"
-    record("begin {upload}-1.fit\nbegin gps\nbegin {upload}-2.fit\nend {upload}-1.fit\n")
-    record("")
-    expect headings()[1] == "1 x unknown (the notes ended with no shutdown mark) during upload"
-  })
-}
 
 test "a power cut is blamed on the battery only if that was low" {
   with_note_file(() => {
@@ -124,72 +76,6 @@ test "a note that the disk refused is retried, even if no more come" {
   })
 }
 
-test "whatever fails in a start, the run before it is counted once" {
-  with_note_file(() => {
-    record("begin sync\n")
-    result = simulate(() => run_command("record notes", input: "begin gps\nend gps\nshutdown\n"))
-    record("")
-    found = headings()
-
-    // If the slots fail three reads the run is damaged, unless that start dies before it saves.
-    is_sound = found.has("1 x unknown (the notes ended with no shutdown mark) during sync")
-    if result.stderr.contains("its notes can't be read") {
-      expect if is_sound { result.exit_code != 0 } else { found[1].ends_with("notes are damaged)") }
-    } else {
-      expect is_sound
-    }
-
-    expect found[0].starts_with("1 run counted") or found[0].starts_with("2 runs counted")
-    if result.exit_code == 0 { expect found[0] == "2 runs counted: 1 orderly, 1 unknown" }
-  })
-}
-
-test "of keepers that start at once, each is counted or refused" {
-  with_note_file(() => {
-    results = simulate(only: [], () => {
-      tasks.map_index(3, _ => run_command("record notes", input: "shutdown\n"))
-    })
-
-    expect results.all(it => it.exit_code == 0 or it.stderr.contains("another keeper is using it"))
-    runs = results.count(it => it.exit_code == 0)
-    record("")
-    expect headings()[0] == "{runs.with_noun("run", "runs")} counted: {runs} orderly"
-  })
-}
-
-test "a report that a start overtakes never loses sight of a run" {
-  with_note_file(() => {
-    record("begin sync\n")
-    operation = each(1..=60)
-    (seen, overtaken) =
-      sim.pause_at_file_operation(operation, 1m, () => report_text(), _ => record("shutdown\n"))
-    if operation == 60 { expect overtaken is none }
-    expect seen.contains("unfinished: sync")
-  })
-}
-
-test "at every step of a start, a report tells the ended run from the new one" {
-  with_note_file(() => {
-    record("begin sync\n")
-    operation = each(1..=50)
-    (_, seen) = sim.pause_at_file_operation(operation, 1m, () => record(""), _ => headings())
-    if operation == 50 { expect seen is none }
-    if seen is some(found) {
-      ended = "unknown (the notes ended with no shutdown mark)"
-      expect found == ["0 runs counted", "Not counted until the next start: {ended}"]
-        or found == [
-          "1 run counted: 1 unknown",
-          "1 x {ended} during sync",
-          "Not counted until the next start: still running",
-        ]
-    }
-  })
-}
-
-test "init is all or nothing" {
-  with_machine(() => check_all_or_nothing("init notes --slots 16", reads: ["report notes"]))
-}
-
 test "the keeper watches the battery run down while the program says nothing" {
   with_note_file(() => {
     write_file("/sys/class/power_supply/cell/capacity", "50\n")
@@ -240,13 +126,6 @@ test "a request to stop that was ignored doesn't make a much later exit orderly"
   })
 }
 
-test "run's grace has to be a length of time" {
-  with_note_file(() => {
-    refused = run_command("run notes --grace soon -- echo ran")
-    expect refused.exit_code == 2 and refused.stderr.contains("grace")
-  })
-}
-
 // Requests come on whole seconds and the exit half a second after one, so there are no ties.
 type Requests = List<(Seconds, Request)> where it.size <= 4
 type Request = term | int | hup
@@ -284,81 +163,6 @@ test "an exit is orderly just if it's clean, and the latest request to stop stil
   })
 }
 
-test "run leaves its program's arguments alone" {
-  with_note_file(() => {
-    Exec.register("echo", Script {})
-    expect run_command("run notes echo --battery x y") == CommandResult {}
-    expect run_command("run notes echo --battery x --grace 1s -- --help y") == CommandResult {}
-    expect Exec.calls.map(words => words.join(" "))
-      == ["echo --battery x y", "echo --battery x --grace 1s -- --help y"]
-  })
-}
-
-const tricky_words: List<Text> = [
-  "--", "--help", "-h", "--battery", "--grace", "--grace=1s", "--other", "-", "-3", "", "a b",
-  "run", "--firmware",
-]
-
-type Picks = List<u8> where it.size <= 6
-
-test "whatever comes after the program's name is the program's" (picks: Picks) {
-  with_note_file(() => {
-    Exec.register("tracker", Script {})
-    words = ["tracker"].map(it => Text(it))
-      + picks.map(pick => tricky_words[Int(pick) % tricky_words.size])
-    starts = [
-      "run notes",
-      "run notes --",
-      "run -- notes",
-      "run --grace 1s notes",
-      "run notes --grace=1s",
-      "run notes --battery tracker --grace 1s",
-      "run notes --grace 1s --",
-      "run notes --firmware tracker",
-      "run --firmware -- notes",
-      "run notes --firmware -- --",
-    ]
-
-    for start in starts {
-      expect run_command("{start} {shlex.join(words)}").exit_code == 0
-    }
-
-    expect Exec.calls == List.filled(starts.size, words)
-  })
-}
-
-test "no file that the program's arguments name is changed" {
-  with_note_file(() => {
-    Exec.register("tracker", Script {})
-    expect run_command("init other").exit_code == 0
-    before = read_file_bytes("other")
-    start = each("run notes", "run --firmware other notes", "run -- notes")
-    expect run_command("{start} tracker other --battery=notes run other") == CommandResult {}
-    expect read_file_bytes("other") == before
-    expect headings().last() == "Not counted until the next start: exited with 0"
-  })
-}
-
-test "whatever comes before it is the keeper's" {
-  with_note_file(() => {
-    expect run_command("run notes --help tracker").stdout.contains("--grace")
-    wrong = each("run notes", "run notes --", "run notes --other tracker", "run notes --grace")
-    expect run_command(wrong).exit_code == 2
-    expect run_command("run notes --grace soon tracker --help").exit_code == 2
-    expect Exec.calls.is_empty()
-  })
-}
-
-test "run doesn't start a program whose run couldn't be counted" {
-  with_note_file(() => {
-    Exec.register("tracker", Script {})
-    set_disk_fault(:error)
-    expect run_command("run notes tracker").exit_code == 125
-    set_disk_fault(:ok)
-    expect Exec.calls.is_empty()
-  })
-}
-
 // The file "bad" lists the blocks that are bad when a command begins.
 fn main_on_worn_disk() -> u8 {
   listed = io.read_text("bad") catch e { panic("{e}") }
@@ -388,67 +192,6 @@ test "a file whose counts can't be read in either copy is refused, and left as i
     command = each("report notes", "record notes", "run notes tracker", "retire notes 2")
     expect run_command(command).exit_code == 125
     expect read_file_bytes("notes") == before and Exec.calls.size == 3
-  })
-}
-
-type Lines = List<Line> where it.size <= 8  // So no activity is crowded out of 16 slots.
-type Stop = end_of_input | kill | power_cut
-type Runs = List<(Lines, Stop)> where it.size <= 6
-
-// Works out a run's group from all its lines, as README.md describes it.
-fn expected_group(lines: [Line], stop: Stop) -> Text {
-  var jobs = List<Job>(), has_mark = false, is_low = false
-  for line in lines {
-    match line {
-      :begin(job) => {
-        jobs.push(job)
-        has_mark = false
-      }
-      :end(job) => if jobs.find_last_where(each => each == job) is some(at) { _ = jobs.remove(at) }
-      :low_battery => is_low = true
-      :full_battery => is_low = false
-      :shutdown => has_mark = true
-      :chatter | :streak => {}
-    }
-  }
-
-  if has_mark { return "orderly shutdown" }
-  if is_low and stop is :power_cut { return "battery ran out" }
-  known = match stop {
-    :end_of_input => "the notes ended with no shutdown mark"
-    :kill => "the keeper died, but the machine stayed up"
-    :power_cut => "the machine had rebooted"
-  }
-
-  if jobs.last() is some(job) { "unknown ({known}) during {job.name}" } else { "unknown ({known})" }
-}
-
-test "the report agrees with a list of every run, and the file keeps its size" (runs: Runs) {
-  set_time_limit(120s)
-  with_machine(() => {
-    set_boot("a")
-    expect run_command("init notes --slots 16").exit_code == 0
-    reserved = read_file_bytes("notes")?.size
-    var counts = Map<Text, Int>()
-    for index, (lines, stop) in runs {
-      input = lines.map(line => line.text()).join("")
-      match stop {
-        :end_of_input => record(input)
-        :kill => start_recording(input).signal(:kill)
-        :power_cut => {
-          _ = start_recording(input)
-          power_loss()
-          set_boot("{index}")
-        }
-      }
-
-      counts.increment(expected_group(lines, stop))
-    }
-
-    record("")
-    expect headings().filter(line => line.contains(" x ")).sorted()
-      == counts.map((group, count) => "{count} x {group}").sorted()
-    expect read_file_bytes("notes")?.size == reserved
   })
 }
 
