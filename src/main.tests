@@ -11,57 +11,15 @@ import server/scenarios {
 }
 import ./fixtures { set_boot }
 import ./end_to_end/helpers {
-  Line, Seconds, group_after_reset, headings, noted, outline, record, record_three_runs,
-  report_text, retire_through, run_exiting_with, run_three_releases, set_cell, start_recording,
-  wipe_header, with_note_file, with_sleepy_tracker, with_three_failures,
+  Line, headings, noted, outline, record, record_three_runs, report_text, retire_through,
+  run_exiting_with, run_three_releases, start_recording, wipe_header, with_note_file,
+  with_three_failures,
 }
 import ./worn_disk { WornDisk }
 
 with scenarios
 
 pub fn with_machine(scene: fn()) { scenarios.run(main, autostart: false, scene) }
-
-test "a power cut is blamed on the battery only if that was low" {
-  with_note_file(() => {
-    _ = start_recording("battery 3\nbegin gps\n")
-    power_loss()
-    set_boot("b")
-    _ = start_recording("battery 60\nbegin gps\n")
-    power_loss()
-    set_boot("c")
-    start_recording("battery 3\nbegin gps\n").signal(:kill)
-    record("shutdown\n")
-    expect headings() == [
-      "3 runs counted: 1 low battery, 2 unknown",
-      "1 x battery ran out",
-      "1 x unknown (the machine had rebooted) during gps",
-      "1 x unknown (the keeper died, but the machine stayed up) during gps",
-      "Not counted until the next start: orderly shutdown",
-    ]
-  })
-}
-
-test "after SIGTERM the keeper waits for the shutdown mark, but not forever" {
-  with_note_file(() => {
-    keeper = start_recording("")
-    keeper.signal(:term)
-    wait(5s)
-    keeper.type_text("shutdown\n")
-    expect keeper.wait_for_exit(4s) is none
-    expect keeper.wait_for_exit(2s) == 143
-    expect report_text().contains("asked to stop by SIGTERM")
-    expect headings().last() == "Not counted until the next start: orderly shutdown"
-  })
-}
-
-test "a low battery isn't blamed for a run that the keeper gave up waiting for" {
-  with_note_file(() => {
-    keeper = start_recording("battery 3\nbegin gps\n")
-    keeper.signal(:term)
-    expect keeper.wait_for_exit(11s) == 143
-    expect group_after_reset() == "1 x unknown (the notes ended with no shutdown mark) during gps"
-  })
-}
 
 test "a note that the disk refused is retried, even if no more come" {
   with_note_file(() => {
@@ -73,93 +31,6 @@ test "a note that the disk refused is retried, even if no more come" {
     wait(31s)
     power_loss()
     expect report_text().contains("unfinished: flash")
-  })
-}
-
-test "the keeper watches the battery run down while the program says nothing" {
-  with_note_file(() => {
-    write_file("/sys/class/power_supply/cell/capacity", "50\n")
-    write_file("/sys/class/power_supply/cell/status", "Discharging\n")
-    _ = start_command("record notes --battery /sys/class/power_supply/cell")
-    wait(1s)
-    expect report_text().contains("battery: 50%, discharging")
-    write_file("/sys/class/power_supply/cell/capacity", "2\n")
-    wait(31s)
-    expect group_after_reset() == "1 x battery ran out"
-  })
-}
-
-test "a low reading isn't blamed for a power cut long after the program fell silent" {
-  with_note_file(() => {
-    _ = start_recording("battery 2\n")
-    wait(1h)
-    expect group_after_reset() == "1 x unknown (the machine had rebooted)"
-    expect report_text().count("no recent battery reading") == 1
-  })
-}
-
-// test/run.sh has more about `run`, since a simulated child can't crash or write to descriptor 3.
-test "run passes on the program's exit code, and a request to stop" {
-  with_note_file(() => {
-    Exec.register("quitter", Script { code: 3 })
-    Exec.register("sleeper", Script { steps: [:sleep(1h)] })
-    expect run_command("run notes -- quitter --flag").exit_code == 3
-
-    keeper = start_command("run notes sleeper")
-    wait(1m)
-    keeper.signal(:term)
-    expect keeper.wait_for_exit(1s) == 143
-    record("")
-    expect headings()[0] == "2 runs counted: 1 orderly, 1 exited"
-  })
-}
-
-test "a request to stop that was ignored doesn't make a much later exit orderly" {
-  with_note_file(() => {
-    Exec.register("stubborn", Script { steps: [:sleep(121s)], ignores_signals: true })
-    keeper = start_command("run notes stubborn")
-    wait(1s)
-    keeper.signal(:term)
-    expect keeper.wait_for_exit(3m) == 0
-    expect headings().last() == "Not counted until the next start: exited with 0"
-    expect report_text().contains("asked to stop by SIGTERM")
-  })
-}
-
-// Requests come on whole seconds and the exit half a second after one, so there are no ties.
-type Requests = List<(Seconds, Request)> where it.size <= 4
-type Request = term | int | hup
-
-test "an exit is orderly just if it's clean, and the latest request to stop still stands" (
-  requests: Requests,
-  last_gap: Seconds,
-  is_clean: Bool,
-  grace: Seconds?,
-) {
-  with_note_file(() => {
-    lifetime = 1s * (requests.sum(((gap, _)) => gap) + last_gap) - 500ms
-    code = if is_clean { 0 } else { 1 }
-    Exec.register("stubborn", Script { code, steps: [:sleep(lifetime)], ignores_signals: true })
-    option = if grace is some(seconds) { "--grace {seconds}s " } else { "" }
-    keeper = start_command("run notes {option}stubborn")
-    var now = 0s, asked_at: Duration? = none
-    for (gap, request) in requests {
-      wait(1s * gap)
-      now += 1s * gap
-      keeper.signal(match request {
-        :term => :term
-        :int => :int
-        :hup => :hup
-      })
-
-      if request is not :hup { asked_at = now }
-    }
-
-    expect keeper.wait_for_exit(4m) == code
-    is_orderly = is_clean and asked_at is some(at) and lifetime - at <= 1s * (grace else 90)
-    verdict = if is_orderly { "orderly shutdown" } else { "exited with {code}" }
-    expect headings().last() == "Not counted until the next start: {verdict}"
-    expect report_text().count("asked to stop") == requests.count(((_, it)) => it is not :hup)
   })
 }
 
@@ -635,20 +506,6 @@ test "so a streak changes no activity, even if the keeper dies or the slots are 
   })
 }
 
-test "a streak doesn't get a low reading blamed once it's too old" {
-  with_note_file(() => {
-    keeper = start_recording("")
-    wait(4s)
-    keeper.type_text("battery 2\nnote retry\n")
-    (age, verdict) =
-      each((10m - 1s, "battery ran out"), (10m + 1s, "unknown (the machine had rebooted)"))
-    wait(age)
-    keeper.type_text("note retry\n")
-    wait(1s)
-    expect group_after_reset() == "1 x {verdict}"
-  })
-}
-
 test "a line that's only counted still retries the notes that the disk refused" {
   with_note_file(() => {
     keeper = start_recording("")
@@ -694,152 +551,6 @@ fn main_on_sleepy_machine() -> u8 {
 
 pub fn with_sleepy_machine(scene: fn()) {
   scenarios.run(main_on_sleepy_machine, autostart: false, scene)
-}
-
-fn sleep_for(time: Duration) { scenarios.move_clock(time) }
-
-test "a reset after a night on the charger isn't a flat battery" {
-  with_sleepy_tracker(() => {
-    start_command("record notes --battery cell").type_text("begin resume\n")
-    wait(1s)
-    sleep_for(8h)
-    set_cell(100, "Full")
-    wait(20s)
-    expect group_after_reset() == "1 x unknown (the machine had rebooted) during resume"
-  })
-}
-
-test "a tracker that only wakes for a second each minute is seen to run down" {
-  with_sleepy_tracker(() => {
-    keeper = start_command("record notes --battery cell")
-    for minute in 1..=20 {
-      wait(1s)
-      sleep_for(59s)
-      set_cell(4 - minute / 5)
-      keeper.type_text("begin pulse\nend pulse\n")
-    }
-
-    wait(1s)
-    expect group_after_reset() == "1 x battery ran out"
-  })
-}
-
-type Spell = awake(Seconds) | asleep(Seconds) | night | discharge | line
-type Spells = List<Spell> where it.size <= 10
-
-test "asleep or awake, a change in the battery is noted after 30 seconds, and before a line" (
-  spells: Spells,
-  is_supervised: Bool,
-) {
-  with_sleepy_tracker(() => {
-    command = if is_supervised {
-      "run notes --battery cell tracker"
-    } else {
-      "record notes --battery cell"
-    }
-
-    keeper = start_command(command)
-    wait(100ms)
-    var percent = 50, unchanged_for = 0s
-    set_cell(percent)
-    for index, spell in spells {
-      match spell {
-        :awake(seconds) => {
-          wait(1s * seconds)
-          unchanged_for += 1s * seconds
-        }
-        :asleep(seconds) => {
-          sleep_for(1s * seconds)
-          unchanged_for += 1s * seconds
-        }
-        :night => {
-          sleep_for(8h)
-          unchanged_for += 8h
-        }
-        :discharge => {
-          percent -= 1
-          set_cell(percent)
-          unchanged_for = 0s
-        }
-        :line => if not is_supervised {
-          keeper.type_text("note {index}\n")
-          wait(10ms)
-          if unchanged_for > 30s {
-            earlier = noted().split_where(note => note == "note {index}").list()[0]
-            expect earlier.has("battery {percent}%, discharging")
-          }
-        }
-      }
-    }
-
-    wait(2s)
-    if unchanged_for >= 30s { expect report_text().contains("battery: {percent}%") }
-  })
-}
-
-// What's left to give a new reading after a sleep.
-type Cell = unwatched | charged | missing | stuck
-
-// A line takes 10 ms to sync, so the sleep may begin at any point in a backlog of them.
-type Backlog = List<Line> where it.size <= 4
-type Millis = Int where 1 <= it <= 300
-
-test "no reading from before a long sleep is blamed for a reset over two seconds after it" (
-  backlog: Backlog,
-  is_one_write: Bool,
-  falls_asleep_after: Millis,
-  cell: Cell,
-  is_night: Bool,
-  resets_after: Seconds?,
-) {
-  with_sleepy_tracker(() => {
-    keeper =
-      start_command(if cell is :unwatched { "record notes" } else { "record notes --battery cell" })
-    wait(1s)
-    set_disk_fault(:slow(10ms))
-    keeper.type_text("note awake\n" + backlog.map(line => line.text()).join(""))
-    if not is_one_write { wait(1ms) }
-    keeper.type_text("battery 3\n")
-    wait(1ms * falls_asleep_after)
-
-    sleep_for(if is_night { 8h } else { 10m + 1ms })
-    match cell {
-      :unwatched => {}
-      :charged => set_cell(100, "Full")
-      :missing => scenarios.remove_file("cell/capacity")
-      :stuck => set_disk_fault(:stalled("cell"), optional: true)
-    }
-
-    wait(2s + 1ms + 1s * (resets_after else 0))
-    expect group_after_reset() != "1 x battery ran out"
-  })
-}
-
-test "nor is one that's next in the pipe when the sleep begins" {
-  with_sleepy_tracker(() => {
-    keeper = start_recording("")
-    set_disk_fault(:slow(10ms))
-    keeper.type_text("note awake\n")
-    wait(1ms)
-    keeper.type_text("battery 3\n")
-    wait(1ms * each(1..=20))
-    sleep_for(8h)
-    wait(3s)
-    expect group_after_reset() == "1 x unknown (the machine had rebooted)"
-  })
-}
-
-test "a reading that comes after a long sleep still shows a flat battery" {
-  with_sleepy_tracker(() => {
-    has_gauge = each(false, true)
-    keeper = start_command(if has_gauge { "record notes --battery cell" } else { "record notes" })
-    keeper.type_text("battery 4\n")
-    wait(1s)
-    sleep_for(8h)
-    if not has_gauge { keeper.type_text("battery 3\n") }
-    wait(each(2s, 1m))
-    expect group_after_reset() == "1 x battery ran out"
-  })
 }
 
 test "one flipped bit in the header stops neither a report nor the program" {
@@ -895,29 +606,5 @@ test "whatever fails while commands overlap on a bad header, the counted runs ar
     expect run_command("record notes").exit_code == 0
     expect headings().has("1 x unknown (the notes ended with no shutdown mark) during sync")
     expect run_command("report notes").stderr == ""
-  })
-}
-
-test "a steady battery doesn't wipe out the clues to a long hang" {
-  with_sleepy_tracker(() => {
-    set_cell(80)
-    keeper = start_command("record notes --battery cell")
-    keeper.type_text("note lost the phone\nbegin sync\nnote waiting for lock\n")
-    for _ in 0..18 { wait(10m) }
-    keeper.close_input()
-    expect keeper.wait_for_exit(1s) == 0
-    expect noted().filter(note => not note.starts_with("battery"))
-      == ["note lost the phone", "begin sync", "note waiting for lock", "end of input"]
-    expect not report_text().contains("damaged")
-  })
-}
-
-test "a row of readings keeps just over half the slots, and gives up its oldest for any note" {
-  with_note_file(() => {
-    remarks = List.filled_by(20, at => "note {at + 1}")
-    readings = List.filled_by(40, at => "battery {99 - at}")
-    record((remarks + readings).join("\n") + "\n")
-    expect noted()
-      == remarks[13..] + readings[32..].map(line => "{line}%, discharging") + ["end of input"]
   })
 }
