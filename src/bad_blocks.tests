@@ -138,7 +138,7 @@ test "a header can be lost with any size of file, even before the first start" {
   expect note_file.load(io.open("notes")).settings == settings
 }
 
-test "a header that can't be written either stops nothing" {
+test "a header that can be neither read nor written stops nothing" {
   _ = create_with_three_crashes(16)
   var worn = WornDisk { dead: [0] }
   record_on(edit worn, [:shutdown])
@@ -232,7 +232,7 @@ test "bad blocks in both copies only matter if both have counts in them" {
   expect_two_sound_copies(layout)
 }
 
-test "if the disk refuses a whole block too, the start fails, and the counts are kept" {
+test "if a bad block refuses even a whole write, the start fails, and the counts are kept" {
   layout = create_with_three_crashes(16)
   block = each(1..layout.end)
   var worn = WornDisk { dead: [block] }

@@ -34,7 +34,7 @@ test "a frame reads back" (payload: List<u8>) {
   expect open(padded(seal(payload), payload.size + 20)) == payload
 }
 
-test "a frame with any bit flipped doesn't" {
+test "a frame with any bit flipped doesn't read back" {
   var damaged = seal("last words")
   damaged[each(0..18)] ^= u8(1) << each(0..8)
   expect open(damaged) is none

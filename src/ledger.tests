@@ -33,7 +33,7 @@ test "starts that die while examining are counted, and don't change the verdict"
   expect ledger.counts() == [(:unknown(:same_boot), 1), (:unknown(:interrupted_start), 3)]
 }
 
-test "the very first start may die too" {
+test "a file's very first start is counted even if it dies" {
   var ledger = Ledger.new(8)
   ledger.announce(boot(1))
   ledger.start(boot(2), low_reading())

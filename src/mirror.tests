@@ -7,7 +7,7 @@ const test_copy_bytes = 8192
 // A value spans two blocks, so that a write of it can be torn.
 fn version(number: u8) -> List<u8> { List.filled(6000, number) }
 
-fn create() { io.save("file", initial(version(0), "end", test_copy_bytes)) }
+fn create_copies() { io.save("file", initial(version(0), "end", test_copy_bytes)) }
 
 fn reopen() -> (Mirror, List<u8>) {
   load(io.read("file"), 0, "end") else panic("both copies are lost")
@@ -19,7 +19,7 @@ fn save_version(number: u8) {
 }
 
 test "either copy may rot after a save" {
-  create()
+  create_copies()
   saves = each(0..4)
   for number in 1..=saves { save_version(u8(number)) }
   io.open_to_write("file").write_at(each(0, 20, 8192, 9000), "rot")
@@ -46,7 +46,7 @@ type Fault =
 
 // Tries a save under each fault in turn. The value may never go back past one that was saved.
 fn survive(faults: [Fault]) {
-  create()
+  create_copies()
   Disk.garbles_torn_writes = true
   var saved: u8 = 0
   for index, fault in faults {
@@ -74,10 +74,10 @@ test "a failed write or sync, and then a power cut in the next save, lose nothin
 }
 
 // The second save seems to mend the torn copy, so the third is tempted to overwrite the good one.
-test "nor does a failed sync between two power cuts" {
+test "a failed sync between two power cuts loses nothing" {
   survive([:power_cut(1, u8(each(0..10))), :failure(1), :power_cut(1, u8(each(0..10)))])
 }
 
 type Faults = List<Fault> where it.size <= 12
 
-test "nor does any series of faults" (faults: Faults) { survive(faults) }
+test "no series of faults loses a saved value" (faults: Faults) { survive(faults) }

@@ -71,7 +71,7 @@ fn largest_rest() -> Int {
   bytes.encode(state).size + 2 * 8 + Cause.all.size * 12
 }
 
-test "the rest of the ledger fits in its space" { expect largest_rest() <= max_ledger_overhead }
+test "a ledger with no groups fits in its space" { expect largest_rest() <= max_ledger_overhead }
 
 data Lists is Bytes { groups: List<Group>, retired: Map<Cause, Size>, releases: List<Release> }
 

@@ -39,7 +39,7 @@ test "a mark or a reading isn't believed if its line was too long to read" {
   expect parser.feed("shutdown{" ".repeat(300)}\n") == [:shutdown]
 }
 
-test "it doesn't matter where the chunks end" (noise: List<u8>, position: u16) {
+test "lines are read the same wherever the chunks end" (noise: List<u8>, position: u16) {
   input = concat(["begin a\n", noise, "\nend a\n"])
   cut = Int(position) % input.size
   var whole = Parser.new(), pieces = Parser.new()

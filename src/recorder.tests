@@ -111,7 +111,7 @@ test "an activity isn't blamed because the slot with its end has rotted" {
 
 // The `end` reaches the disk. While the disk is failing, its slot and its `begin`'s are both
 // reused.
-test "nor because the power is cut while the slots are catching up" {
+test "an activity isn't blamed because the power is cut while the slots are catching up" {
   create_note_file()
   var recorder = start("notes")
   ticks = List.filled(3, Event.remark("tick"))

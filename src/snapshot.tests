@@ -92,7 +92,7 @@ test "whichever read a keeper overtakes, the report is of the file before or aft
   expect [seen_earlier, read("notes").notes_and_counts()].has(seen.notes_and_counts())
 }
 
-test "damage that's really there is still reported" {
+test "damage that isn't from a write in the middle of a read is reported" {
   create_note_file()
   var keeper = recorder.start("notes")
   keeper.note(:begin("sync"))

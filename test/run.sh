@@ -4,10 +4,6 @@ set -eu
 
 fail() { echo "$*"; exit 1; }
 
-# The space is really allocated, with no holes.
-"$PROGRAM" init notes > /dev/null
-[ $(($(stat -c '%b * %B' notes))) -ge "$(stat -c %s notes)" ] || fail "the file is sparse"
-
 # Runs a shell line under the keeper, with any options, and checks the exit code and the verdict.
 check() {
   expected=$1 verdict=$2 line=$3 code=0
@@ -23,6 +19,12 @@ expect_verdict() {
 }
 
 expect_text() { grep -qF -- "$2" "$1" || fail "expected '$2' in $(cat "$1")"; }
+
+# Checks the notes of the latest run, which are given one to a word.
+expect_notes() {
+  "$PROGRAM" report notes | sed -n '/^Not counted/,$s/^ *[0-9.]*s  //p' > noted
+  printf '%s\n' "$@" | diff - noted || fail "the notes differ"
+}
 
 wait_for_note() {
   for _ in $(seq 300); do
@@ -44,7 +46,19 @@ signal_keeper() {
   [ "$code" = "$2" ] || fail "SIG$1: expected exit code $2, but got $code"
 }
 
+# Each subject begins with an empty file, so that there's room for its groups.
+new_file() { rm -f notes; "$PROGRAM" init notes > /dev/null; }
+
+is_running() { grep -qs '^State:.[^Z]' "/proc/$1/status"; }
+
 ulimit -c 0
+
+# The space is really allocated, with no holes.
+new_file
+[ $(($(stat -c '%b * %B' notes))) -ge "$(stat -c %s notes)" ] || fail "the file is sparse"
+
+## Endings
+new_file
 
 # The program keeps its own streams.
 echo hello | check 0 "orderly shutdown" 'cat; echo shutdown >&3'
@@ -88,38 +102,15 @@ expect_verdict "couldn't be started"
 expect_text report "1 x unknown (the keeper died, but the machine stayed up) during gps"
 expect_text report "12 runs counted: 2 orderly, 3 crashed, 2 killed, 4 exited, 1 unknown"
 
-# A power supply's folder is a link in /sys.
-mkdir cell
-ln -s cell supply
-echo 42 > cell/capacity
-echo Charging > cell/status
-"$PROGRAM" run notes --battery supply true
-expect_verdict "exited with 0"
-expect_text report "battery: 42%, charging"
-"$PROGRAM" run notes --battery=supply true --battery=missing
-expect_verdict "exited with 0"
-expect_text report "battery: 42%, charging"
-
-# The program's arguments reach it byte for byte.
-odd=$(printf '\377')
-"$PROGRAM" run notes printf '<%s>' --battery x --grace 1s -- --help '' "$odd" > out
-[ "$(cat out)" = "<--battery><x><--grace><1s><--><--help><><$odd>" ] || fail "it got $(cat out)"
-
-# A version is ASCII.
+# Input that can't be read has ended too, and the keeper says so before it goes.
 code=0
-"$PROGRAM" run notes --firmware "$odd" true 2> err || code=$?
-[ "$code" = 2 ] || fail "a version that isn't UTF-8 gave $code"
+mkdir folder
+"$PROGRAM" record notes < folder 2> err || code=$?
+[ "$code" = 125 ] || fail "unreadable input gave $code"
+expect_verdict "unknown (the notes ended with no shutdown mark)"
 
-# A program can retire groups in its own keeper's file, which is the only one that's changed.
-"$PROGRAM" init own > /dev/null
-"$PROGRAM" run own --firmware 1.2 sh -c 'echo "begin sync" >&3; exit 1' || true
-cp notes before
-"$PROGRAM" run own sh -c '"$0" retire own 1' "$PROGRAM" notes > out
-expect_text out "retired 1 group"
-cmp notes before
-"$PROGRAM" report own > report
-expect_text report "Retired: 1 exited"
-expect_text report "Firmware 1.2, last in run 1: 1 exited"
+## The grace
+new_file
 
 # A request to stop lapses, unless it's repeated. The program's own mark doesn't.
 ignore='trap "" TERM; kill -TERM $PPID'
@@ -132,17 +123,62 @@ expect_text report "asked to stop by SIGTERM"
 check 0 "exited with 0" true
 expect_text report "1 x exited with 0 during sync"
 
-# Input that can't be read has ended too, and the keeper says so before it goes.
-code=0
-"$PROGRAM" record notes < cell 2> err || code=$?
-[ "$code" = 125 ] || fail "unreadable input gave $code"
-expect_verdict "unknown (the notes ended with no shutdown mark)"
+## The command line
+new_file
 
-# Checks the notes of the latest run, which are given one to a word.
-expect_notes() {
-  "$PROGRAM" report notes | sed -n '/^Not counted/,$s/^ *[0-9.]*s  //p' > noted
-  printf '%s\n' "$@" | diff - noted || fail "the notes differ"
-}
+# The program's arguments reach it byte for byte.
+odd=$(printf '\377')
+"$PROGRAM" run notes printf '<%s>' --battery x --grace 1s -- --help '' "$odd" > out
+[ "$(cat out)" = "<--battery><x><--grace><1s><--><--help><><$odd>" ] || fail "it got $(cat out)"
+
+# A version is ASCII.
+code=0
+"$PROGRAM" run notes --firmware "$odd" true 2> err || code=$?
+[ "$code" = 2 ] || fail "a version that isn't UTF-8 gave $code"
+
+## An ignored SIGPIPE
+new_file
+
+# systemd starts a service with SIGPIPE ignored, and its program relies on that.
+(trap '' PIPE; check 0 "exited with 0" 'kill -PIPE $$; echo lived')
+expect_text out lived
+
+# It still gets its keeper's signals, and dies with it.
+(
+  trap '' PIPE
+  signal_keeper TERM 143 "note relayed" 'echo "note relayed" >&3; exec sleep 100'
+  expect_verdict "orderly shutdown"
+  signal_keeper KILL 137 "note doomed" 'echo $$ > doomed; echo "note doomed" >&3; exec sleep 100'
+)
+for _ in $(seq 100); do is_running "$(cat doomed)" && sleep 0.1; done
+! is_running "$(cat doomed)" || fail "the program outlived its keeper"
+
+## The battery
+new_file
+
+# A power supply's folder is a link in /sys.
+mkdir cell
+ln -s cell supply
+echo 42 > cell/capacity
+echo Charging > cell/status
+"$PROGRAM" run notes --battery supply true
+expect_verdict "exited with 0"
+expect_text report "battery: 42%, charging"
+"$PROGRAM" run notes --battery=supply true --battery=missing
+expect_verdict "exited with 0"
+expect_text report "battery: 42%, charging"
+
+# A row of readings gives up its own oldest, so the clues before it stay.
+check 134 "crashed with SIGABRT" '
+  printf "note lost the phone\nbegin sync\nnote waiting for lock\n" >&3
+  yes "battery 80" | head -n 100 >&3
+  kill -ABRT $$'
+set --
+for _ in $(seq 28); do set -- "$@" "battery 80%, discharging"; done
+expect_notes "note lost the phone" "begin sync" "note waiting for lock" "$@" "ended by SIGABRT"
+
+## Repeated lines
+new_file
 
 # A streak leaves room for the clues, and its final count comes before the ending.
 check 134 "crashed with SIGABRT" '
@@ -175,26 +211,16 @@ signal_keeper TERM 143 "note endless" 'exec yes "note endless" >&3'
 expect_verdict "orderly shutdown"
 check 3 "exited with 3" 'yes "note left behind" >&3 & sleep 0.2; exit 3'
 
-# systemd starts a service with SIGPIPE ignored, and its program relies on that.
-(trap '' PIPE; check 0 "exited with 0" 'kill -PIPE $$; echo lived')
-expect_text out lived
+## Retiring
+new_file
 
-# It still gets its keeper's signals, and dies with it.
-(
-  trap '' PIPE
-  signal_keeper TERM 143 "note relayed" 'echo "note relayed" >&3; exec sleep 100'
-  expect_verdict "orderly shutdown"
-  signal_keeper KILL 137 "note doomed" 'echo $$ > doomed; echo "note doomed" >&3; exec sleep 100'
-)
-is_running() { grep -qs '^State:.[^Z]' "/proc/$(cat doomed)/status"; }
-for _ in $(seq 100); do is_running && sleep 0.1; done
-! is_running || fail "the program outlived its keeper"
-
-# A row of readings gives up its own oldest, so the clues before it stay.
-check 134 "crashed with SIGABRT" '
-  printf "note lost the phone\nbegin sync\nnote waiting for lock\n" >&3
-  yes "battery 80" | head -n 100 >&3
-  kill -ABRT $$'
-set --
-for _ in $(seq 28); do set -- "$@" "battery 80%, discharging"; done
-expect_notes "note lost the phone" "begin sync" "note waiting for lock" "$@" "ended by SIGABRT"
+# A program can retire groups in its own keeper's file, which is the only one that's changed.
+"$PROGRAM" init own > /dev/null
+"$PROGRAM" run own --firmware 1.2 sh -c 'echo "begin sync" >&3; exit 1' || true
+cp notes before
+"$PROGRAM" run own sh -c '"$0" retire own 1' "$PROGRAM" notes > out
+expect_text out "retired 1 group"
+cmp notes before
+"$PROGRAM" report own > report
+expect_text report "Retired: 1 exited"
+expect_text report "Firmware 1.2, last in run 1: 1 exited"
