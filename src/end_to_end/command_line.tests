@@ -109,3 +109,19 @@ test "no file that the program's arguments name is changed" {
     expect headings().last() == "Not counted until the next start: exited with 0"
   })
 }
+
+test "run and record have the same options, but each has its own grace" {
+  with_machine(() => {
+    (command, grace) = each(
+      ("run", "how long after SIGTERM or SIGINT a clean exit counts as orderly (90s by default)"),
+      ("record", "how long to read on after SIGTERM or SIGINT (10s by default)"),
+    )
+
+    expect run_command("{command} --help").stdout.lines()[2..] == [
+      "  --battery FOLDER    a folder in /sys/class/power_supply to take readings from",
+      "  --grace TIME        {grace}",
+      "  --firmware VERSION  the version to count this run under",
+      "  -h, --help",
+    ]
+  })
+}

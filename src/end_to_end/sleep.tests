@@ -1,7 +1,8 @@
-// The battery on a device that sleeps.
+// The battery and the graces on a device that sleeps.
+import exec { Script, Scripts }
 import server/scenarios { set_disk_fault, start_command, wait }
 import ./helpers {
-  Line, Seconds, group_after_reset, noted, report_text, set_cell, start_recording,
+  Line, Seconds, group_after_reset, headings, noted, report_text, set_cell, start_recording,
   with_sleepy_tracker,
 }
 
@@ -151,5 +152,32 @@ test "a reading that comes after a long sleep still shows a flat battery" {
     if not has_gauge { keeper.type_text("battery 3\n") }
     wait(each(2s, 1m))
     expect group_after_reset() == "1 x battery ran out"
+  })
+}
+
+test "time asleep uses up run's grace" {
+  with_sleepy_tracker(() => {
+    Exec.register("stubborn", Script { steps: [:sleep(5s)], ignores_signals: true })
+    keeper = start_command("run notes stubborn")
+    wait(1s)
+    keeper.signal(:term)
+    wait(1s)
+    (slept, verdict) = each((1m, "orderly shutdown"), (2m, "exited with 0"))
+    sleep_for(slept)
+    expect keeper.wait_for_exit(5s) == 0
+    expect headings().last() == "Not counted until the next start: {verdict}"
+  })
+}
+
+test "time asleep doesn't use up record's grace" {
+  with_sleepy_tracker(() => {
+    keeper = start_recording("")
+    keeper.signal(:term)
+    wait(1s)
+    sleep_for(8h)
+    keeper.type_text("shutdown\n")
+    expect keeper.wait_for_exit(8s) is none
+    expect keeper.wait_for_exit(2s) == 143
+    expect headings().last() == "Not counted until the next start: orderly shutdown"
   })
 }
