@@ -34,7 +34,7 @@ claim never uses files except [
 claim never uses disk.overwrite except [
   recorder.start,
   recorder.retire,
-  Recorder.note,
+  Recorder.note_at,
   Recorder.catch_up,
 ]
 

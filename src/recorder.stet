@@ -259,9 +259,11 @@ fn reopen(path: Path, lock: io.File) -> io.File {
   file
 }
 
+pub fn Recorder.note(edit self, event: Event) { @note_at(event, machine.time_since_boot()) }
+
 // A failing disk mustn't take the program down with it. So this never fails, but keeps the note in
-// memory, and each later call tries again. `since_boot` is the note's time, if that isn't now.
-pub fn Recorder.note(edit self, event: Event, since_boot: Duration? = none) {
+// memory, and each later call tries again.
+pub fn Recorder.note_at(edit self, event: Event, since_boot: Duration) {
   claim @run == old @run and @ring.slot_count == old @ring.slot_count
   claim before disk.overwrite(_, at, written) {
     note_file.is_in_slots(old @ring.slot_count, at, written.size)
@@ -283,7 +285,7 @@ pub fn Recorder.note(edit self, event: Event, since_boot: Duration? = none) {
     }
   }
 
-  slot = @ring.add((since_boot else machine.time_since_boot()) - @began, event)
+  slot = @ring.add(since_boot - @began, event)
   file = @file.take() else return @catch_up()
   {
     offset = note_file.slots_offset + slot * slots.slot_bytes

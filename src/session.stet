@@ -4,9 +4,9 @@ import ./ending
 import ./firmware { Version }
 import ./gauge { Gauge }
 import ./machine
-import ./notes { Battery, Event, Parser }
+import ./notebook { Notebook }
+import ./notes { Battery, Event, Parser, Percent }
 import ./recorder { Recorder }
-import ./streak { Streak }
 import ./trace { Reading }
 
 // Each note waits for the disk, so a small read keeps a flood of lines from delaying a signal.
@@ -19,9 +19,9 @@ const wake_interval = 1s
 
 // The times are since boot, so they count time asleep.
 pub type Session {
-  recorder: Recorder,
+  notebook: Notebook,
   parser: Parser,
-  streak: Streak,
+  low_battery: Percent,
   backlog: Backlog,
   gauge: Gauge?,
   next_check: Duration,
@@ -30,67 +30,36 @@ pub type Session {
 
 pub fn start(path: Path, version: Version?, battery: Path?) -> Session {
   now = machine.time_since_boot()
+  started = recorder.start(path, version)
+  low_battery = started.low_battery
   Session {
-    recorder: recorder.start(path, version),
+    notebook: Notebook.new(started),
     parser: Parser.new(),
-    streak: Streak.new(),
+    low_battery,
     backlog: Backlog.new(now),
     gauge: battery.map(folder => Gauge.new(folder)),
     next_check: now,
   }
 }
 
-// A reading comes with its time, since the device may sleep before it gets its turn at the disk.
-fn Session.write(edit self, event: Event, at: Duration?) {
-  @recorder.note(event, at)
-  if event is :battery(battery) {
-    @reading = Reading { battery, at: at else panic("a reading has a time") }
-  }
-}
-
 // Notes something that the keeper saw for itself.
-pub fn Session.note(edit self, event: Event, at: Duration? = none) {
-  claim last Recorder.note(_, noted) returned _ and noted == event
-  claim before Recorder.note(_, noted) {
-    last Streak.interrupt returned wanted and wanted.get(Recorder.note.calls.size) == noted
-  }
+pub fn Session.note(edit self, event: Event) { @notebook.note(event) }
 
-  for due in @streak.interrupt(event) { @write(due, at) }
-}
-
-// Notes or counts one of the program's lines. A count may be overwritten, or die with the keeper,
-// so it can't stand in for a line that begins or finishes an activity.
-fn Session.note_line(edit self, line: Event, at: Duration? = none) {
-  claim if (old @recorder.ring).changes_activities(line) {
-    last Recorder.note(_, noted) returned _ and noted == line
-  }
-
-  // It makes each note that the streak calls for, in order.
-  claim last Streak.add_line returned wanted and Recorder.note.calls.size >= wanted.size
-  claim before Recorder.note(_, noted) {
-    last Streak.add_line(_, given, _) returned wanted
-      and given == line
-      and (wanted.is_empty() or wanted.get(Recorder.note.calls.size) == noted)
-  }
-
-  needs_note = @recorder.ring.changes_activities(line)
-  due = @streak.add_line(line, needs_note)
-  for event in due { @write(event, at) }
-
-  // A note would have retried any that the disk refused.
-  if due.is_empty() { @recorder.catch_up() }
+fn Session.note_reading(edit self, battery: Battery, at: Duration) {
+  @notebook.note_reading(battery, at)
+  @reading = Reading { battery, at }
 }
 
 // Takes one of the program's lines, after any reading or expiry that's due.
 pub fn Session.take_line(edit self, line: Event) {
   if @watches_battery() { @do_due_work() }
-  :battery(battery) = line else return @note_line(line)
+  :battery(battery) = line else return @notebook.note_line(line)
 
   // The device may have been on its charger since an old line was written.
   now = machine.time_since_boot()
   @backlog.work_until(now)
   power = if @backlog.is_old { :unknown } else { battery.power }
-  @note_line(:battery(Battery { ..battery, power }), now)
+  @note_reading(Battery { ..battery, power }, now)
 }
 
 // Returns the events of the lines that this chunk completes, for the caller to pass to `take_line`.
@@ -116,20 +85,18 @@ fn Session.expire_reading(edit self, now: Duration) {
 
 fn Session.read_gauge(edit self) {
   now = machine.time_since_boot()
-  if edit @gauge is some(cell) and cell.sample(now) is some(battery) {
-    @note(:battery(battery), now)
-  }
+  if edit @gauge is some(cell) and cell.sample(now) is some(battery) { @note_reading(battery, now) }
 }
 
 fn Session.do_due_work(edit self) {
   now = machine.time_since_boot()
   if now >= @next_check {
     @next_check = now + check_interval
-    @recorder.catch_up()
+    @notebook.catch_up()
 
     // A new reading would save the note of an expiry. But a gauge may hang as the device wakes, so
     // a reading that could be blamed doesn't wait for that.
-    if @reading is some(latest) and ending.is_low(latest.battery, @recorder.low_battery) {
+    if @reading is some(latest) and ending.is_low(latest.battery, @low_battery) {
       @expire_reading(now)
     }
 
@@ -154,11 +121,11 @@ pub fn Session.check(edit self) -> Duration {
 pub fn Session.finish(edit self, last_words: [Event]) -> Bool {
   // No count comes after the ending, which is only recognized as the last note.
   claim if last_words.last() is some(ended) {
-    last Recorder.note(_, noted) returned _ and noted == ended
+    last Recorder.note_at(_, noted) returned _ and noted == ended
   }
 
   if @parser.finish() is some(event) { @take_line(event) }
   for event in last_words { @note(event) }
-  @recorder.catch_up()
-  not @recorder.is_behind()
+  @notebook.catch_up()
+  not @notebook.is_behind()
 }

@@ -57,12 +57,13 @@ pub fn Streak.interrupt(edit self, event: Event) -> List<Event> {
 // streak, even if it's a repeat.
 pub fn Streak.add_line(edit self, line: Event, needs_note: Bool) -> List<Event> {
   require line is not :repeated(_)
+  proved require line is not :battery(_)  // A reading is never counted, so it has to `interrupt`.
   claim @given == old @given + [line] and @told == (old @told).followed_by_all(result)
 
   // A repeat gets no note, but its count does at each power of ten. Any other line gets one, after
   // an exact final count.
   claim @line == line
-  claim if old @line == line and not needs_note and line is not :battery(_) {
+  claim if old @line == line and not needs_note {
     @count == old @count + 1
       and if is_power_of_ten(@count) {
         result == [Event.repeated(@count)]
@@ -73,7 +74,7 @@ pub fn Streak.add_line(edit self, line: Event, needs_note: Bool) -> List<Event> 
     @count == 1 and result.last() == line and @told.events == @given
   }
 
-  if needs_note or line is :battery(_) or @line != line {
+  if needs_note or @line != line {
     due = @interrupt(line)
     (@line, @count, @noted) = (line, 1, 1)
     return due

@@ -73,9 +73,8 @@ test "the notes are those of a model that sees every line" (bursts: List<(Source
   var streak = Streak.new(), found = List<Event>()
   for source in sources {
     event = event_of(source)
-    found.append(
-      if source is :keeper { streak.interrupt(event) } else { streak.add_line(event, false) }
-    )
+    interrupts = source is :battery | :keeper
+    found.append(if interrupts { streak.interrupt(event) } else { streak.add_line(event, false) })
   }
 
   expect found == expected_notes(sources)
