@@ -15,7 +15,8 @@ type Stop = closed | grace_ran_out(SignalKind) | unreadable(LogLine)
 fn listen(edit run: Session, signals: sockets.SignalQueue, grace: Duration) -> Stop {
   var stopping: (SignalKind, MonotonicTime)? = none
   loop {
-    var wait = run.check()
+    run.note_what_is_due()
+    var wait = run.begin_wait()
     if stopping is some((signal, deadline)) {
       if Clock.monotonic() >= deadline { return :grace_ran_out(signal) }
       wait = min(wait, deadline - Clock.monotonic())
@@ -30,9 +31,12 @@ fn listen(edit run: Session, signals: sockets.SignalQueue, grace: Duration) -> S
     }
 
     match input {
-      :ok(chunk) => run.feed(chunk)
+      :ok(chunk) => {
+        run.end_wait(is_pipe_empty: chunk.is_empty())
+        for line in run.parse(chunk) { run.take_line(line) }
+      }
+      :timed_out | :canceled => run.end_wait(is_pipe_empty: true)
       :closed => return :closed
-      :timed_out | :canceled => run.feed([])
       :failed(reason) => return :unreadable("{reason}")
       :malformed => return :unreadable("the read broke")
     }

@@ -78,6 +78,7 @@ fn Supervisor.feed(edit self, chunk: [u8]) {
     return
   }
 
+  @run.end_wait(is_pipe_empty: chunk.is_empty())
   for event in @run.parse(chunk) {
     if @asked_at is not none { @look_for_end() }
     @run.take_line(event)
@@ -96,7 +97,8 @@ fn receive(pipe: net.Conn, edit chunk: List<u8>) -> Bool {
 fn Supervisor.watch(edit self, pipe: net.Conn, signals: sockets.SignalQueue) -> Ended {
   var is_open = true
   loop {
-    patience = @run.check()
+    @run.note_what_is_due()
+    patience = @run.begin_wait()
     var chunk = List<u8>()
     child = @child.id()
     (_, raced, received) = tasks.race(
