@@ -2,13 +2,12 @@
 import error
 import exec
 import io
-import net
 import sockets
 import tasks
 import unix { SignalKind }
 import ./ending
 import ./firmware { Version }
-import ./launcher
+import ./launcher { Launch, Outcome, Program }
 import ./machine
 import ./notes { Event }
 import ./recorder
@@ -17,26 +16,12 @@ import ./session { Session }
 // Whoever signals the keeper means the program.
 const forwarded: List<SignalKind> = [:term, :int, :hup, :quit, :usr1, :usr2]
 
-// Once the program has ended, all that it wrote is in the pipe, and no pipe holds more than this
-// unless root has raised the limit. A process that it left behind could go on writing forever.
-const max_pipe_bytes = 1 << 20
-
-type Ended = exited(code: u8) | killed(signal: u8)
-
 // The times are since boot, so a request to stop lapses while the device sleeps too.
 type Supervisor {
-  run: Session,
-  child: exec.Child,
+  program: Program,
   grace: Duration,
   asked_at: Duration? = none,  // when the latest request to stop was dealt with
   ended_at: Duration? = none,  // when the program was first seen to have ended
-  has_relay_failed: Bool = false,
-}
-
-fn spawn(program: Text, arguments: [Text], take notes_end: net.Conn) -> exec.StartResult {
-  started = launcher.start(program, arguments, notes_end)
-  Net.close(notes_end)
-  started
 }
 
 // Returns the signals that have come so far.
@@ -50,17 +35,17 @@ fn waiting(signals: sockets.SignalQueue) -> List<SignalKind> {
 // That holds in the background too, where a shell may have put the keeper since the key was
 // pressed.
 fn Supervisor.has_had(self, signal: SignalKind) -> Bool {
-  signal is :int | :quit and machine.shares_terminal_signals(Exec.pid(@child))
+  signal is :int | :quit and machine.shares_terminal_signals(Exec.pid(@program.child))
 }
 
-fn Supervisor.forward(edit self, signal: SignalKind, is_delivered: Bool) {
+fn Supervisor.forward(edit self, edit run: Session, signal: SignalKind, is_delivered: Bool) {
   is_request = signal is :term | :int
-  if is_request { @run.note(:stop_requested(u8(signal.number))) }
+  if is_request { run.note(:stop_requested(u8(signal.number))) }
 
   now = machine.time_since_boot()
   if not is_delivered
-      and not Exec.has_ended(@child)
-      and Exec.signal(@child, signal, false) is :failed(reason) {
+      and not Exec.has_ended(@program.child)
+      and Exec.signal(@program.child, signal, false) is :failed(reason) {
     Log.line("lastwords: the program can't be signaled: {reason}")
   } else if is_request {
     @asked_at = now
@@ -68,20 +53,15 @@ fn Supervisor.forward(edit self, signal: SignalKind, is_delivered: Bool) {
 }
 
 fn Supervisor.look_for_end(edit self) {
-  if @ended_at is none and Exec.has_ended(@child) { @ended_at = machine.time_since_boot() }
+  if @ended_at is none and Exec.has_ended(@program.child) { @ended_at = machine.time_since_boot() }
 }
 
 // Each note waits for the disk, and that time mustn't count against a program that has obeyed.
-fn Supervisor.feed(edit self, chunk: [u8]) {
-  if chunk == launcher.failure_mark.bytes {
-    @has_relay_failed = true
-    return
-  }
-
-  @run.end_wait(is_pipe_empty: chunk.is_empty())
-  for event in @run.parse(chunk) {
+fn Supervisor.feed(edit self, edit run: Session, chunk: [u8]) {
+  run.end_wait(is_pipe_empty: chunk.is_empty())
+  for event in run.parse(chunk) {
     if @asked_at is not none { @look_for_end() }
-    @run.take_line(event)
+    run.take_line(event)
   }
 }
 
@@ -89,26 +69,21 @@ fn Supervisor.has_ended_in_grace(self) -> Bool {
   @asked_at is some(asked) and @ended_at is some(ended) and ended - asked <= @grace
 }
 
-// Returns false once no process has the pipe open.
-fn receive(pipe: net.Conn, edit chunk: List<u8>) -> Bool {
-  Net.read(pipe, edit chunk, session.chunk_bytes) is not :closed | :malformed
-}
-
-fn Supervisor.watch(edit self, pipe: net.Conn, signals: sockets.SignalQueue) -> Ended {
-  var is_open = true
+// Notes the program's lines and passes on its signals, until it has ended.
+fn Supervisor.watch(edit self, edit run: Session, signals: sockets.SignalQueue) -> Outcome {
   loop {
-    @run.note_what_is_due()
-    patience = @run.begin_wait()
+    run.note_what_is_due()
+    patience = run.begin_wait()
     var chunk = List<u8>()
-    child = @child.id()
+    child = @program.child.id()
     (_, raced, received) = tasks.race(
-      () => if is_open { is_open = receive(pipe, edit chunk) } else { _ = tasks.sleep(forever) },
+      () => @program.receive(edit chunk, session.chunk_bytes),
       () => exec.wait_for_end(child),
       () => signals.next(patience),
     )
 
     // A pipe that's never empty may win every race.
-    is_unseen = raced is :timed_out and Exec.has_ended(@child)
+    is_unseen = raced is :timed_out and Exec.has_ended(@program.child)
     status = if is_unseen { exec.wait_for_end(child) } else { raced }
 
     // Ctrl-C goes to both processes, and the program may have been the first to react. So a signal
@@ -118,42 +93,40 @@ fn Supervisor.watch(edit self, pipe: net.Conn, signals: sockets.SignalQueue) -> 
     caught.append(waiting(signals))
 
     if status is not :timed_out { @look_for_end() }
-    @feed(chunk)
-    for signal in caught { @forward(signal, is_delivered: @has_had(signal)) }
-    match status {
-      :exited(code) => return :exited(u8(code))
-      :killed(signal) => return :killed(u8(signal))
-      :timed_out => {}
-      :gone => panic("the program is only waited for here")
+    @feed(edit run, chunk)
+    for signal in caught { @forward(edit run, signal, is_delivered: @has_had(signal)) }
+    if status is not :timed_out {
+      @feed(edit run, @program.drain())
+      return @program.outcome(status)
     }
   }
 }
 
-fn drain(pipe: net.Conn) -> List<u8> {
-  var rest = List<u8>()
-  while Net.read_some(pipe, edit rest, max_pipe_bytes - rest.size) is :ok(count) and count > 0 {}
-  rest
-}
-
-// Returns the exit code that a shell would give for the program.
-fn Supervisor.supervise(edit self, pipe: net.Conn, signals: sockets.SignalQueue) -> u8 {
-  ended = @watch(pipe, signals)
-  @feed(drain(pipe))
-
-  (last, exit_code) = match ended {
-    :exited(code) if @has_relay_failed => (Event.not_started, code)
-    :exited(code) => (Event.exited(code), code)
-    :killed(signal) => (Event.killed(signal), 128 + signal)
+// Sees a run to its end, whether or not its program started. The `early` signals came before the
+// program was there to get them. Returns the exit code that a shell would give for it.
+fn supervise(
+  take run: Session,
+  take launch: Launch,
+  grace: Duration,
+  early: [SignalKind],
+  signals: sockets.SignalQueue,
+) -> u8 {
+  (outcome, is_in_grace) = match take launch {
+    :running(program) => {
+      var supervisor = Supervisor { program, grace }
+      for signal in early { supervisor.forward(edit run, signal, is_delivered: false) }
+      ended = supervisor.watch(edit run, signals)
+      (ended, supervisor.has_ended_in_grace())
+    }
+    :over(failed) => (failed, false)
   }
 
   // A program that stops when it's asked to needn't write its own shutdown mark.
-  has_obeyed = @has_ended_in_grace() and ending.is_clean_exit(last)
-  finish(edit @run, if has_obeyed { [:shutdown, last] } else { [last] })
-  exit_code
-}
-
-fn finish(edit run: Session, take last_words: List<Event>) {
+  last = outcome.last_note()
+  has_obeyed = is_in_grace and ending.is_clean_exit(last)
+  last_words: List<Event> = if has_obeyed { [:shutdown, last] } else { [last] }
   if not run.finish(last_words) { Log.line("lastwords: the last notes weren't saved") }
+  outcome.report()
 }
 
 // Returns the program's exit code. As in a shell, that's 127 if it's missing, and 126 if it can't
@@ -171,19 +144,8 @@ pub fn run(
 
   sockets.receive_signals(forwarded, signals => {
     :ok(pipe, notes_end) = Exec.pipe() else fail error.other("a pipe can't be made")
-    var current = session.start(path, version, battery)
-    early = waiting(signals)  // The program wasn't there to get these.
-    why = match spawn(program, arguments, notes_end) {
-      :started(child) => {
-        var supervisor = Supervisor { run: current, child, grace }
-        for signal in early { supervisor.forward(signal, is_delivered: false) }
-        return supervisor.supervise(pipe, signals)
-      }
-      :not_runnable => none
-      :failed(cause) => some(cause)
-    }
-
-    finish(edit current, [:not_started])
-    launcher.report_failure(why)
+    current = session.start(path, version, battery)
+    early = waiting(signals)
+    supervise(current, launcher.start(program, arguments, pipe, notes_end), grace, early, signals)
   })
 }

@@ -17,9 +17,9 @@ fn keeper_main() -> u8 {
     create_note_file()
     :ok(pipe, notes_end) = Exec.pipe() else panic("no pipe")
     _ = Net.write(notes_end, io.read("lines"))
-    :started(child) = spawn("tracker", [], notes_end) else panic("no child")
-    var supervisor = Supervisor { run: session.start("notes", none, none), child, grace }
-    supervisor.supervise(pipe, signals)
+    launch = launcher.start("tracker", [], pipe, notes_end)
+    expect launch is :running(_)
+    supervise(session.start("notes", none, none), launch, grace, [], signals)
   }) catch e {
     panic("{e}")
   }
