@@ -11,7 +11,9 @@ import ./session { Session }
 type Stop = closed | grace_ran_out(SignalKind) | unreadable(LogLine)
 
 // A program is often asked to stop at the same time as its keeper, and its shutdown mark comes
-// afterwards. So after a signal this reads on for `grace`.
+// afterwards. So after a signal this reads on for `grace`. The program can't write while the device
+// sleeps, so unlike the grace in supervisor.stet, this goes by the monotonic clock, which stops
+// then.
 fn listen(edit run: Session, signals: sockets.SignalQueue, grace: Duration) -> Stop {
   var stopping: (SignalKind, MonotonicTime)? = none
   loop {

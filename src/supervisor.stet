@@ -16,7 +16,9 @@ import ./session { Session }
 // Whoever signals the keeper means the program.
 const forwarded: List<SignalKind> = [:term, :int, :hup, :quit, :usr1, :usr2]
 
-// The times are since boot, so a request to stop lapses while the device sleeps too.
+// This grace says whether an exit was the answer to a request, and one from before a long sleep is
+// stale. So the times are since boot, and count time asleep. In listener.stet the grace is a wait
+// for lines, which only counts time awake.
 type Supervisor {
   program: Program,
   grace: Duration,
@@ -31,25 +33,29 @@ fn waiting(signals: sockets.SignalQueue) -> List<SignalKind> {
   caught
 }
 
-// The keeper can't tell who sent a signal, so it takes any that a key could have sent for a key's.
-// That holds in the background too, where a shell may have put the keeper since the key was
-// pressed.
-fn Supervisor.has_had(self, signal: SignalKind) -> Bool {
+// Whether the terminal has already given the program this signal. The keeper can't tell who sent
+// one, so it takes any that a key could have sent for a key's. That holds in the background too,
+// where a shell may have put the keeper since the key was pressed.
+fn Supervisor.has_terminal_delivered(self, signal: SignalKind) -> Bool {
   signal is :int | :quit and machine.shares_terminal_signals(Exec.pid(@program.child))
 }
 
-fn Supervisor.forward(edit self, edit run: Session, signal: SignalKind, is_delivered: Bool) {
+// Returns false if the program is still there, but can't be signaled.
+fn Supervisor.pass_on(self, signal: SignalKind) -> Bool {
+  if Exec.has_ended(@program.child) { return true }
+  :failed(reason) = Exec.signal(@program.child, signal, false) else return true
+  Log.line("lastwords: the program can't be signaled: {reason}")
+  false
+}
+
+// A request to stop is always noted, but starts no grace if passing it on fails.
+fn Supervisor.handle_signal(edit self, edit run: Session, signal: SignalKind, is_delivered: Bool) {
   is_request = signal is :term | :int
   if is_request { run.note(:stop_requested(u8(signal.number))) }
 
   now = machine.time_since_boot()
-  if not is_delivered
-      and not Exec.has_ended(@program.child)
-      and Exec.signal(@program.child, signal, false) is :failed(reason) {
-    Log.line("lastwords: the program can't be signaled: {reason}")
-  } else if is_request {
-    @asked_at = now
-  }
+  if not is_delivered and not @pass_on(signal) { return }
+  if is_request { @asked_at = now }
 }
 
 fn Supervisor.look_for_end(edit self) {
@@ -94,7 +100,10 @@ fn Supervisor.watch(edit self, edit run: Session, signals: sockets.SignalQueue) 
 
     if status is not :timed_out { @look_for_end() }
     @feed(edit run, chunk)
-    for signal in caught { @forward(edit run, signal, is_delivered: @has_had(signal)) }
+    for signal in caught {
+      @handle_signal(edit run, signal, is_delivered: @has_terminal_delivered(signal))
+    }
+
     if status is not :timed_out {
       @feed(edit run, @program.drain())
       return @program.outcome(status)
@@ -114,7 +123,10 @@ fn supervise(
   (outcome, is_in_grace) = match take launch {
     :running(program) => {
       var supervisor = Supervisor { program, grace }
-      for signal in early { supervisor.forward(edit run, signal, is_delivered: false) }
+      for signal in early {
+        supervisor.handle_signal(edit run, signal, is_delivered: false)
+      }
+
       ended = supervisor.watch(edit run, signals)
       (ended, supervisor.has_ended_in_grace())
     }
