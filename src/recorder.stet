@@ -2,11 +2,11 @@
 import bytes
 import error
 import io
-import tasks
 import ./disk
 import ./firmware { Version }
 import ./frame
 import ./ledger { Launch, Ledger }
+import ./locks
 import ./machine
 import ./mirror { Mirror }
 import ./note_file { Contents, Settings }
@@ -24,40 +24,6 @@ pub type Recorder {
   began: Duration,
   pub readonly ring: Ring,
   pub readonly low_battery: Percent,
-}
-
-// A keeper locks byte 0 to keep others out, and the byte at its run's number to show that the run
-// is going. The kernel drops these locks however the keeper ends, and a report can ask about one
-// without ever making a start wait, which it couldn't with an flock.
-fn lock_byte(file: io.File, offset: Size) {
-  match Disk.lock(file.handle, offset, 1, :exclusive) {
-    :done => {}
-    :failed(:busy) => fail error.other("{file.name}: another keeper is using it")
-    :failed(reason) => fail file.error(reason)
-  }
-}
-
-// Whoever changes the counts holds this byte, which is past any run's, from the load to the last
-// save.
-const turn_byte = 1 << 60
-const turn_poll_interval = 2ms
-
-fn wait_for_turn(file: io.File) {
-  claim if succeeds {
-    last Disk.lock(_, at, _, mode) returned :done and at == turn_byte and mode is :exclusive
-  }
-
-  loop {
-    match Disk.lock(file.handle, turn_byte, 1, :exclusive) {
-      :done => return
-      :failed(:busy) => if tasks.sleep(turn_poll_interval) is not :woke { fail file.error(:busy) }
-      :failed(reason) => fail file.error(reason)
-    }
-  }
-}
-
-fn end_turn(file: io.File) {
-  if Disk.lock(file.handle, turn_byte, 1, :unlock) is :failed(reason) { fail file.error(reason) }
 }
 
 fn save(take copies: Mirror, file: io.File, state: Ledger) -> Mirror {
@@ -91,8 +57,8 @@ pub fn start(path: Path, version: Version? = none) -> Recorder {
   claim Ledger.announce.calls.size <= 1 and Ledger.settle.calls.size <= 1  // One start is one run.
 
   // No `retire` comes between its load and its saves.
-  claim before note_file.load(_, _) { wait_for_turn returned _ }
-  claim before save(_, _, _) { end_turn never called }
+  claim before note_file.load(_, _) { locks.wait_for_turn returned _ }
+  claim before save(_, _, _) { locks.end_turn never called }
 
   // The slots aren't examined until this start is on record, in case that's what kills it.
   claim before note_file.read_slots(_, _, seen) {
@@ -176,20 +142,20 @@ pub fn start(path: Path, version: Version? = none) -> Recorder {
   began = machine.time_since_boot()
   launch = Launch { at: Clock.now(), boot: machine.boot_id(), firmware: version }
   lock = io.open_to_write(path, create: false)
-  lock_byte(lock, 0)
-  wait_for_turn(lock)
+  locks.become_keeper(lock)
+  locks.wait_for_turn(lock)
   contents = note_file.load(lock)
   settings = contents.settings
   var state = take contents.ledger
 
   state.announce(launch.boot)
-  lock_byte(lock, state.started)
+  locks.mark_running(lock, state.started)
   copies = save(contents.copies, lock, state)
 
   state.settle(note_file.read_slots(lock, settings, state), settings.low_battery, launch)
   _ = save(copies, lock, state)
   if contents.has_bad_header { mend_header(path, lock, settings) }
-  end_turn(lock)
+  locks.end_turn(lock)
 
   empty = Ring.new(settings.slots)
   file = reopen(path, lock)
@@ -208,8 +174,8 @@ pub fn start(path: Path, version: Version? = none) -> Recorder {
 // Removes each group whose last run is at most `through`, and returns how many there were. Closing
 // the file ends its turn.
 pub fn retire(path: Path, through: Int) -> Int {
-  claim before note_file.load(_, _) { wait_for_turn returned _ }
-  claim end_turn never called
+  claim before note_file.load(_, _) { locks.wait_for_turn returned _ }
+  claim locks.end_turn never called
 
   // It makes one save, of the file's own ledger with those groups retired, and none if `through`
   // isn't counted yet.
@@ -237,7 +203,7 @@ pub fn retire(path: Path, through: Int) -> Int {
   }
 
   file = io.open_to_write(path, create: false)
-  wait_for_turn(file)
+  locks.wait_for_turn(file)
   contents = note_file.load(file)
   var state = take contents.ledger
   if through > state.catalog.total {

@@ -2,6 +2,7 @@
 import io
 import ./catalog { Catalog, Example }
 import ./ending { Ending }
+import ./locks
 import ./note_file
 
 // The oldest run that no start has counted yet. In a file from a dead device, that's its last run.
@@ -13,15 +14,6 @@ pub data Uncounted {
 
 pub data Snapshot { catalog: Catalog, uncounted: Uncounted? }
 
-// A run's keeper locks the byte at the run's number.
-fn has_keeper(file: io.File, run: Size) -> Bool {
-  match Disk.is_locked(file.handle, run, 1) {
-    :locked => true
-    :unlocked => false
-    :failed(reason) => fail file.error(reason)
-  }
-}
-
 pub fn read(path: Path) -> Snapshot {
   claim never uses files except [files.read]
 
@@ -30,7 +22,7 @@ pub fn read(path: Path) -> Snapshot {
     contents = note_file.load(file)
     state = contents.ledger
     run = state.oldest_uncounted()
-    is_running = has_keeper(file, run)
+    is_running = locks.is_running(file, run)
     slots = note_file.read_slots(file, contents.settings, state)
 
     // A start may have wiped the slots.
