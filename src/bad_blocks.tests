@@ -6,9 +6,10 @@ import ./catalog { Capacity, Signature }
 import ./fixtures { create_note_file, record_events, set_boot }
 import ./note_file { Settings }
 import ./notes { Battery, Event, Percent }
-import ./recorder
+import ./retirement
 import ./ring { SlotCount }
 import ./snapshot { Snapshot }
+import ./startup
 import ./worn_disk { WornDisk, block_bytes }
 
 with Fs, Disk, FileInfo, FileControl = FakeDisk.new(), Process = unix.FakeProcess.new()
@@ -163,7 +164,7 @@ test "a file that isn't a note file is refused and left alone, even if it has on
   io.save("notes", foreign)
   expect report() fails _
   expect record_events([]) fails _
-  expect recorder.retire("notes", 0) fails _
+  expect retirement.retire("notes", 0) fails _
   expect io.read("notes") == foreign
 }
 
@@ -176,7 +177,7 @@ test "a start gets past bad slots, however many slots there are" {
 
 test "a block that goes bad during a run is mended when the notes are retried" {
   _ = create_with_layout(each(16, 33))
-  var keeper = recorder.start("notes"), worn = WornDisk { bad: [1] }
+  var keeper = startup.start_run("notes"), worn = WornDisk { bad: [1] }
   with Disk = edit worn {
     for event in crash { keeper.note(event) }
   }

@@ -91,3 +91,10 @@ pub fn overwrite(file: io.File, offset: Size, contents: [u8]) {
   file.write_at(offset, contents)
   if Disk.sync(file.handle, false) is :failed(reason) { fail file.error(reason) }
 }
+
+// Returns a new handle for writing, as long as the path still names the file that's open.
+pub fn reopen(path: Path, open: io.File) -> io.File {
+  file = io.open_to_write(path, create: false)
+  if not file.stat().is_same_file(open.stat()) { fail file.error(:changed) }
+  file
+}

@@ -5,8 +5,8 @@ import sockets
 import tasks
 import unix { SignalKind }
 import ./firmware { Version }
-import ./recorder
 import ./session { Session }
+import ./startup
 
 type Stop = closed | grace_ran_out(SignalKind) | unreadable(LogLine)
 
@@ -63,7 +63,7 @@ fn keep_notes(take run: Session, signals: sockets.SignalQueue, grace: Duration) 
 // Returns the exit code.
 pub fn record(path: Path, version: Version?, battery: Path?, grace: Duration) -> u8 {
   claim before io.open_to_write(opened) { identical(opened, path) }
-  claim before recorder.start(_, given) { given == version }
+  claim before startup.start_run(_, given) { given == version }
 
   sockets.receive_signals([:term, :int], signals => {
     keep_notes(session.start(path, version, battery), signals, grace)

@@ -13,8 +13,10 @@ import ./listener
 import ./note_file { Settings }
 import ./notes { Percent }
 import ./recorder { Recorder }
+import ./retirement
 import ./ring { SlotCount }
 import ./snapshot
+import ./startup
 import ./supervisor
 import ./text_report
 
@@ -32,8 +34,8 @@ claim never uses files except [
 ]
 
 claim never uses disk.overwrite except [
-  recorder.start,
-  recorder.retire,
+  startup.start_run,
+  retirement.retire,
   Recorder.note_at,
   Recorder.catch_up,
 ]
@@ -141,7 +143,7 @@ fn report(path: Path, options: Report) -> u8 {
 
 fn retire(path: Path, run: Digits) -> u8 {
   through = run.to_int() else fail error.other("RUN is past the last counted run of any file")
-  removed = recorder.retire(path, through)
+  removed = retirement.retire(path, through)
   Console.print("retired {removed.with_noun("group", "groups")}")
   0
 }

@@ -186,6 +186,17 @@ pub fn load(file: io.File, is_quiet: Bool = false) -> Contents {
   Contents { settings, ledger: state, copies, has_bad_header }
 }
 
+// Returns the copies as the next save has to find them.
+pub fn save(take copies: Mirror, file: io.File, state: Ledger) -> Mirror {
+  claim before Mirror.save(given, _, value) { given == old copies and value == bytes.encode(state) }
+  claim if succeeds {
+    Mirror.save.calls.size == 1 and any Mirror.save(left) returned _ { result == left }
+  }
+
+  copies.save(file, bytes.encode(state))
+  copies
+}
+
 spec fn is_read_from(found: Trace, area: Area, slot_count: SlotCount, run: Size) -> Bool {
   readable = slots.read_trace(area.bytes[..slot_count * slots.slot_bytes], slot_count, run)
   found == if area.bad.is_empty() { readable } else { Trace { ..readable, is_damaged: true } }

@@ -8,6 +8,7 @@ import ./machine
 import ./notebook { Notebook }
 import ./notes { Event, Parser }
 import ./recorder { Recorder }
+import ./startup
 
 // Each note waits for the disk, so a small read keeps a flood of lines from delaying a signal.
 pub const chunk_bytes = 1024
@@ -16,7 +17,7 @@ pub type Session { parser: Parser, battery: BatteryWatch, book: Notebook }
 
 pub fn start(path: Path, version: Version?, gauge_folder: Path?) -> Session {
   now = machine.time_since_boot()
-  started = recorder.start(path, version)
+  started = startup.start_run(path, version)
   battery = BatteryWatch.new(gauge_folder, started.low_battery, now)
   Session { parser: Parser.new(), battery, book: Notebook.new(started) }
 }

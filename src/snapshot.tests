@@ -1,7 +1,7 @@
 import system { FakeDisk }
 import unix
 import ./fixtures { create_note_file }
-import ./recorder
+import ./startup
 
 with Fs, Disk, FileInfo, FileControl = FakeDisk.new(), Process = unix.FakeProcess.new()
 
@@ -60,13 +60,13 @@ fn read_overtaken(earlier: [u8], reads_left: Int, stripe_bytes: Int) -> Snapshot
 test "a start's save in the middle of a read isn't taken for damaged counts" {
   create_note_file()
   earlier = io.read("notes")
-  _keeper = recorder.start("notes")
+  _keeper = startup.start_run("notes")
   expect read_overtaken(earlier, reads_left: 1, stripe_bytes: 8) == read("notes")
 }
 
 test "notes that are written in the middle of a read aren't taken for damaged ones" {
   create_note_file()
-  var keeper = recorder.start("notes")
+  var keeper = startup.start_run("notes")
   earlier = io.read("notes")
   for _ in 0..2 { keeper.note(:remark("tick")) }
   keeper.note(:begin("sync"))
@@ -77,7 +77,7 @@ fn Snapshot.notes_and_counts(self) -> (Catalog, Example?) { (@catalog, @uncounte
 
 test "whichever read a keeper overtakes, the report is of the file before or after" {
   create_note_file()
-  var keeper = recorder.start("notes")
+  var keeper = startup.start_run("notes")
   for _ in 0..each(1, 20) { keeper.note(:begin("sync")) }
   earlier = io.read("notes")
   seen_earlier = read("notes").notes_and_counts()
@@ -85,7 +85,7 @@ test "whichever read a keeper overtakes, the report is of the file before or aft
   for _ in 0..each(0, 3, 20) { keeper.note(:remark("tick")) }
   if each(false, true) {
     _ = take keeper
-    _ = recorder.start("notes")
+    _ = startup.start_run("notes")
   }
 
   seen = read_overtaken(earlier, reads_left: each(0..10), stripe_bytes: each(8, 128, 4096))
@@ -94,7 +94,7 @@ test "whichever read a keeper overtakes, the report is of the file before or aft
 
 test "damage that isn't from a write in the middle of a read is reported" {
   create_note_file()
-  var keeper = recorder.start("notes")
+  var keeper = startup.start_run("notes")
   keeper.note(:begin("sync"))
   io.open_to_write("notes").write_at(note_file.slots_offset + 10, "rot")
   expect read("notes").uncounted?.example.trace.is_damaged == true
@@ -102,7 +102,7 @@ test "damage that isn't from a write in the middle of a read is reported" {
 
 test "a crashed run isn't still running because another keeper has just taken the file" {
   create_note_file()
-  recorder.start("notes").note(:killed(11))
+  startup.start_run("notes").note(:killed(11))
   starting = io.open_to_write("notes")
   expect Disk.lock(starting.handle, 0, 1, :exclusive) is :done
   expect read("notes").uncounted?.ending == :crashed(11)

@@ -10,8 +10,8 @@ import ./firmware { Version }
 import ./launcher { Launch, Outcome, Program }
 import ./machine
 import ./notes { Event }
-import ./recorder
 import ./session { Session }
+import ./startup
 
 // Whoever signals the keeper means the program.
 const forwarded: List<SignalKind> = [:term, :int, :hup, :quit, :usr1, :usr2]
@@ -152,7 +152,7 @@ pub fn run(
   arguments: [Text],
 ) -> u8 {
   claim before io.open_to_write(opened) { identical(opened, path) }
-  claim before recorder.start(_, given) { given == version }
+  claim before startup.start_run(_, given) { given == version }
 
   sockets.receive_signals(forwarded, signals => {
     :ok(pipe, notes_end) = Exec.pipe() else fail error.other("a pipe can't be made")

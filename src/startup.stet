@@ -1,0 +1,135 @@
+// Starts a run: takes the note file, counts the runs that have ended, and mends what's damaged.
+import io
+import ./disk
+import ./firmware { Version }
+import ./frame
+import ./ledger { Launch, Ledger }
+import ./locks
+import ./machine
+import ./note_file { Settings }
+import ./recorder { Recorder }
+
+// The spares will do meanwhile, so a failure doesn't stop the run, and gets a handle of its own.
+fn mend_header(path: Path, lock: io.File, settings: Settings) {
+  disk.overwrite(disk.reopen(path, lock), 0, settings.header_block()) catch e {
+    Log.line("lastwords: the header can't be mended: {e}")
+
+    // After a failed sync it would read back as sound, and the next start wouldn't try again.
+    disk.overwrite(
+      disk.reopen(path, lock),
+      0,
+      frame.padded([], disk.block_bytes),
+    ) catch io.Error(_) {}
+  }
+}
+
+// Counts the runs that have ended, and then reuses the slots.
+pub fn start_run(path: Path, version: Version? = none) -> Recorder {
+  claim Ledger.announce.calls.size <= 1 and Ledger.settle.calls.size <= 1  // One start is one run.
+
+  // No `retire` comes between its load and its saves.
+  claim before note_file.load(_, _) { locks.wait_for_turn returned _ }
+  claim before note_file.save(_, _, _) { locks.end_turn never called }
+
+  // The slots aren't examined until this start is on record, in case that's what kills it.
+  claim before note_file.read_slots(_, _, seen) {
+    Ledger.announce.calls.size == 1
+      and last note_file.save(_, _, saved) returned _
+      and identical(saved, seen)
+  }
+
+  // The counts go on from the file's, and runs are judged by its slots, its settings and this boot.
+  claim before Ledger.announce(state, boot) {
+    last note_file.load returned loaded
+      and identical(state, loaded.ledger)
+      and last machine.boot_id returned current
+      and boot == current
+  }
+
+  claim before Ledger.settle(state, evidence, low_battery, launch) {
+    last note_file.load returned loaded
+      and low_battery == loaded.settings.low_battery
+      and last note_file.read_slots(_, settings, seen) returned found
+      and settings == loaded.settings
+      and identical(seen, state)
+      and evidence == found
+      and last machine.boot_id returned current
+      and launch.boot == current
+      and launch.firmware == version
+  }
+
+  // What's saved, and then examined, is the ledger as the latest of those two steps left it.
+  claim before note_file.save(_, _, state) {
+    if Ledger.settle called {
+      any Ledger.settle(settled) returned _ { identical(state, settled) }
+    } else {
+      any Ledger.announce(announced) returned _ { identical(state, announced) }
+    }
+  }
+
+  // Each save knows which copy the one before it wrote last.
+  claim before note_file.save(copies, _, _) {
+    if note_file.save called {
+      last note_file.save returned left and copies == left
+    } else {
+      last note_file.load returned loaded and copies == loaded.copies
+    }
+  }
+
+  // The slots aren't wiped until a ledger that counts every earlier run has been saved.
+  claim never uses disk.overwrite except [note_file.save, mend_header, recorder.write_all_slots]
+  claim before recorder.write_all_slots(_, run, _) {
+    last note_file.save(_, _, saved) returned _
+      and saved.started == run
+      and saved.catalog.total == run - 1
+  }
+
+  // Only a bad header is rewritten, with the file's own settings, and once the spares are saved.
+  claim before mend_header(_, _, settings) {
+    last note_file.load returned loaded
+      and loaded.has_bad_header
+      and settings == loaded.settings
+      and last note_file.save returned _
+  }
+
+  // It only writes to space that the file already has, and so will the run.
+  claim before disk.overwrite(_, at, written) {
+    last note_file.load returned loaded
+      and (loaded.settings.is_in_a_copy(at, written.size)
+        or note_file.is_in_slots(loaded.settings.slots, at, written.size)
+        or (loaded.has_bad_header and at == 0 and written.size == 4096))
+  }
+
+  claim if succeeds {
+    last note_file.load returned loaded and result.ring.slot_count == loaded.settings.slots
+  }
+
+  // A bad block refuses a write to only part of it.
+  claim before disk.overwrite(_, at, written) { at % 4096 == 0 and written.size % 4096 == 0 }
+
+  // A run only begins once it's on record, and its notes carry its own number.
+  claim if succeeds {
+    last note_file.save(_, _, saved) returned _
+      and saved.started == result.run
+      and saved.catalog.total == result.run - 1
+  }
+
+  began = machine.time_since_boot()
+  launch = Launch { at: Clock.now(), boot: machine.boot_id(), firmware: version }
+  lock = io.open_to_write(path, create: false)
+  locks.become_keeper(lock)
+  locks.wait_for_turn(lock)
+  contents = note_file.load(lock)
+  settings = contents.settings
+  var state = take contents.ledger
+
+  state.announce(launch.boot)
+  locks.mark_running(lock, state.started)
+  copies = note_file.save(contents.copies, lock, state)
+
+  state.settle(note_file.read_slots(lock, settings, state), settings.low_battery, launch)
+  _ = note_file.save(copies, lock, state)
+  if contents.has_bad_header { mend_header(path, lock, settings) }
+  locks.end_turn(lock)
+  Recorder.new(path, lock, settings, state.started, began)
+}
