@@ -34,6 +34,10 @@ pub fn Recorder.new(
   run: Size,
   began: Duration,
 ) -> Recorder {
+  claim if succeeds {
+    result.run == run and result.ring.slot_count == settings.slots
+  }
+
   empty = Ring.new(settings.slots)
   file = disk.reopen(path, lock)
   write_all_slots(file, run, empty)
