@@ -7,8 +7,8 @@
 // Linux goes on serving bytes that never reached the disk. So a save always begins with that one,
 // and the other is only touched once this process has seen a sync succeed.
 //
-// Each copy is followed by a fixed trailer. It's outside the copy's frame, so a release that knows
-// of no trailer still reads the copy.
+// Each copy is followed by a spare of the file's header. It's outside the copy's frame, so a
+// release that knows of no spare header still reads the copy.
 import io
 import ./disk { block_bytes }
 import ./frame
@@ -22,7 +22,7 @@ pub const overhead = frame.overhead + stamp_bytes
 pub type Mirror {
   pub readonly offset: Size,
   pub readonly copy_bytes: Size,
-  pub readonly trailer: List<u8>,
+  pub readonly spare_header: List<u8>,
   stamp: u64,
   suspect: Side,
   has_bad_block: Bool,  // If so, the next save writes the copies to their ends, to mend it.
@@ -36,25 +36,25 @@ fn Side.other(self) -> Side {
   if self is :left { :right } else { :left }
 }
 
-type Version { stamp: u64, value: [u8] }
+type StampedValue { stamp: u64, value: [u8] }
 
 fn encode(stamp: u64, value: [u8]) -> List<u8> { frame.seal(concat([stamp.le_bytes(), value])) }
 
-fn decode(area: [u8]) -> Version? {
+fn decode(area: [u8]) -> StampedValue? {
   payload = try frame.open(area)
-  Version { stamp: try payload.le64(0), value: payload[stamp_bytes..] }
+  StampedValue { stamp: try payload.le64(0), value: payload[stamp_bytes..] }
 }
 
 // Returns both copies for a new file.
-pub fn initial(value: [u8], trailer: [u8], copy_bytes: Size) -> List<u8> {
+pub fn initial(value: [u8], spare_header: [u8], copy_bytes: Size) -> List<u8> {
   claim result.size == 2 * copy_bytes
 
-  frame.padded(encode(0, value) + trailer, copy_bytes)
-    + frame.padded(encode(1, value) + trailer, copy_bytes)
+  frame.padded(encode(0, value) + spare_header, copy_bytes)
+    + frame.padded(encode(1, value) + spare_header, copy_bytes)
 }
 
-// Returns all that follows each intact copy, which begins with its trailer if it has one.
-pub fn trailers(copies: [u8]) -> List<List<u8>> {
+// Returns all that follows each intact copy, which begins with its spare header if it has one.
+pub fn spare_headers(copies: [u8]) -> List<List<u8>> {
   [copies[..copies.size / 2], copies[copies.size / 2..]].filter_map(area => {
     copy area[overhead + (try decode(area)).value.size..]
   })
@@ -74,14 +74,16 @@ spec fn Mirror.offset_of(self, side: Side) -> Int {
 pub fn load(
   copies: [u8],
   offset: Size,
-  trailer: [u8],
+  spare_header: [u8],
   has_bad_block: Bool = false,
 ) -> (Mirror, List<u8>)? {
   spec on_left = decode(copies[..copies.size / 2])
   spec on_right = decode(copies[copies.size / 2..])
 
   claim if result is some((loaded, _)) {
-    loaded.offset == offset and loaded.copy_bytes == copies.size / 2 and loaded.trailer == trailer
+    loaded.offset == offset
+      and loaded.copy_bytes == copies.size / 2
+      and loaded.spare_header == spare_header
   }
 
   // The value is that of the intact copy with the highest stamp, if there is one.
@@ -104,16 +106,18 @@ pub fn load(
   }
 
   (
-    Mirror { offset, copy_bytes, trailer, stamp: newest.stamp, suspect, has_bad_block },
+    Mirror { offset, copy_bytes, spare_header, stamp: newest.stamp, suspect, has_bad_block },
     copy newest.value,
   )
 }
 
 // If this fails, the file has the old value or the new one.
 pub fn Mirror.save(edit self, file: io.File, value: [u8]) {
-  require value.size + overhead + @trailer.size <= @copy_bytes, @copy_bytes % block_bytes == 0
+  require value.size + overhead + @spare_header.size <= @copy_bytes, @copy_bytes % block_bytes == 0
 
-  claim @offset == old @offset and @copy_bytes == old @copy_bytes and @trailer == old @trailer
+  claim @offset == old @offset
+    and @copy_bytes == old @copy_bytes
+    and @spare_header == old @spare_header
   claim before disk.overwrite(_, _, contents) {
     contents.size <= old @copy_bytes and contents.size % block_bytes == 0
   }
@@ -127,12 +131,12 @@ pub fn Mirror.save(edit self, file: io.File, value: [u8]) {
     identical(target, file)
       and if disk.overwrite never called {
         at == (old self).offset_of(old @suspect)
-          and (encode(old @stamp + 1, value) + old @trailer).is_prefix_of(contents)
+          and (encode(old @stamp + 1, value) + old @spare_header).is_prefix_of(contents)
       } else {
         disk.overwrite.calls.size == 1
           and last disk.overwrite returned _
           and at == (old self).offset_of((old @suspect).other())
-          and (encode(old @stamp + 2, value) + old @trailer).is_prefix_of(contents)
+          and (encode(old @stamp + 2, value) + old @spare_header).is_prefix_of(contents)
       }
   }
 
@@ -152,7 +156,7 @@ pub fn Mirror.save(edit self, file: io.File, value: [u8]) {
 
 fn Mirror.write_suspect(edit self, file: io.File, value: [u8]) {
   @stamp += 1
-  encoded = encode(@stamp, value) + @trailer
+  encoded = encode(@stamp, value) + @spare_header
   size = if @has_bad_block { @copy_bytes } else { encoded.size.round_up(block_bytes) }
   disk.overwrite(file, @offset + Int(@suspect) * @copy_bytes, frame.padded(encoded, size))
 }

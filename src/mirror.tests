@@ -5,32 +5,34 @@ with Fs, Disk, FileInfo, FileControl = FakeDisk.new()
 const test_copy_bytes = 8192
 
 // A value spans two blocks, so that a write of it can be torn.
-fn version(number: u8) -> List<u8> { List.filled(6000, number) }
+fn value_of(number: u8) -> List<u8> { List.filled(6000, number) }
 
-fn create_copies() { io.save("file", initial(version(0), "end", test_copy_bytes)) }
+fn create_copies() {
+  io.save("file", initial(value_of(0), "end", test_copy_bytes))
+}
 
 fn reopen() -> (Mirror, List<u8>) {
   load(io.read("file"), 0, "end") else panic("both copies are lost")
 }
 
-fn save_version(number: u8) {
+fn save_value(number: u8) {
   var copies = reopen().0
-  copies.save(io.open_to_write("file", create: false), version(number))
+  copies.save(io.open_to_write("file", create: false), value_of(number))
 }
 
 test "either copy may rot after a save" {
   create_copies()
   saves = each(0..4)
-  for number in 1..=saves { save_version(u8(number)) }
+  for number in 1..=saves { save_value(u8(number)) }
   io.open_to_write("file").write_at(each(0, 20, 8192, 9000), "rot")
-  expect reopen().1 == version(u8(saves))
+  expect reopen().1 == value_of(u8(saves))
 
-  save_version(9)
-  expect reopen().1 == version(9)
+  save_value(9)
+  expect reopen().1 == value_of(9)
 }
 
 test "with both copies damaged there's no value" {
-  var copies = initial(version(0), "end", test_copy_bytes)
+  var copies = initial(value_of(0), "end", test_copy_bytes)
   copies[100] ^= 1
   copies[test_copy_bytes + 100] ^= 1
   expect load(copies, 0, "end") is none
@@ -57,7 +59,7 @@ fn survive(faults: [Fault]) {
     }
 
     {
-      save_version(attempt)
+      save_value(attempt)
       saved = attempt
     } catch _ {}
 
@@ -65,7 +67,7 @@ fn survive(faults: [Fault]) {
     if fault is :power_cut(_, seed) { Disk.restart(seed) }
     if fault is :failure_and_eviction(_) { Disk.drop_cache() }
     found = reopen().1
-    expect found == version(found[0]) and saved <= found[0] <= attempt
+    expect found == value_of(found[0]) and saved <= found[0] <= attempt
   }
 }
 

@@ -1,7 +1,7 @@
 // The layout of the preallocated file: a header, the slots, and two copies of the ledger.
 //
 // Each part has its own blocks, so a torn write in one can't harm another. Each copy of the ledger
-// has a spare header as its trailer, and the header itself is only rewritten if it's damaged.
+// is followed by a spare header, and the header itself is only rewritten if it's damaged.
 import bytes { Bytes }
 import error
 import io
@@ -110,8 +110,8 @@ fn find_spare_header(file: io.File) -> Settings? {
   if not block_bytes < size <= largest.file_bytes() or size % block_bytes != 0 { return none }
   rest = try disk.read_area(file, slots_offset, size - slots_offset)
   for offset in slots_offset..=min(largest.ledger_offset(), size) by block_bytes {
-    for trailer in mirror.trailers(rest.bytes[offset - slots_offset..]) {
-      spare = parse_header(file, trailer) catch _ { continue }
+    for header in mirror.spare_headers(rest.bytes[offset - slots_offset..]) {
+      spare = parse_header(file, header) catch _ { continue }
       if spare.ledger_offset() == offset and spare.file_bytes() == size { return spare }
     }
   }
@@ -153,7 +153,7 @@ pub fn load(file: io.File, is_quiet: Bool = false) -> Contents {
   claim if succeeds {
     result.copies.offset == result.settings.ledger_offset()
       and result.copies.copy_bytes == result.settings.ledger_copy_bytes()
-      and result.copies.trailer == result.settings.header()
+      and result.copies.spare_header == result.settings.header()
   }
 
   claim if succeeds {
