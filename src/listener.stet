@@ -4,8 +4,7 @@ import io
 import sockets
 import tasks
 import unix { SignalKind }
-import ./firmware { Version }
-import ./session { Session }
+import ./session { Session, Setup }
 import ./startup
 
 type Stop = closed | grace_ran_out(SignalKind) | unreadable(LogLine)
@@ -61,11 +60,11 @@ fn keep_notes(take run: Session, signals: sockets.SignalQueue, grace: Duration) 
 }
 
 // Returns the exit code.
-pub fn record(path: Path, version: Version?, battery: Path?, grace: Duration) -> u8 {
-  claim before io.open_to_write(opened) { identical(opened, path) }
-  claim before startup.start_run(_, given) { given == version }
+pub fn record(setup: Setup, grace: Duration) -> u8 {
+  claim before io.open_to_write(opened) { identical(opened, setup.path) }
+  claim before startup.start_run(_, given) { given == setup.version }
 
   sockets.receive_signals([:term, :int], signals => {
-    keep_notes(session.start(path, version, battery), signals, grace)
+    keep_notes(session.start(setup), signals, grace)
   })
 }

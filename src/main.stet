@@ -15,6 +15,7 @@ import ./notes { Percent }
 import ./recorder { Recorder }
 import ./retirement
 import ./ring { SlotCount }
+import ./session { Setup }
 import ./snapshot
 import ./startup
 import ./supervisor
@@ -71,8 +72,9 @@ fn is_version_or_absent(word: cli.AnyText?) -> Bool {
 type Action =
   | init(file: FileName, Init)  // reserve the space for a new note file
   // start a run of a program that writes its notes to descriptor 3
-  | run(file: FileName, program: Text, arguments: List<Text>, Run)
-  | record(file: FileName, Record)       // start a run, and keep the notes on standard input
+  | run(file: FileName, program: Text, arguments: List<Text>, Keeper<RunGrace>)
+  // start a run, and keep the notes on standard input
+  | record(file: FileName, Keeper<RecordGrace>)
   | report(file: FileName, Report)       // print the counts and the examples
   | retire(file: FileName, run: Digits)  // remove the groups whose last run is at most RUN
 
@@ -93,30 +95,26 @@ data Init {
 
 Init is cli.Cli { low_battery as "--low-battery PERCENT" }
 
-data Run {
-  battery: FileName?,      // a folder in /sys/class/power_supply to take readings from
-  grace: Duration = 90s,   // how long after SIGTERM or SIGINT a clean exit counts as orderly
+// The options of `run` and `record`. Each has its own `Grace`, for its own default and help.
+data Keeper<Grace> {
+  battery: FileName?,  // a folder in /sys/class/power_supply to take readings from
+  stopping: Grace,
   firmware: cli.AnyText?,  // the version to count this run under
 }
   where is_version_or_absent(firmware),
     "--firmware takes 1 to 32 printable ASCII characters, without spaces"
 
-Run is cli.Cli {
+Keeper<Grace: cli.Cli> is cli.Cli {
   battery as "--battery FOLDER"
   firmware as "--firmware VERSION"
 }
 
-data Record {
-  battery: FileName?,      // a folder in /sys/class/power_supply to take readings from
-  grace: Duration = 10s,   // how long to read on after SIGTERM or SIGINT
-  firmware: cli.AnyText?,  // the version to count this run under
+data RunGrace {
+  grace: Duration = 90s,  // how long after SIGTERM or SIGINT a clean exit counts as orderly
 }
-  where is_version_or_absent(firmware),
-    "--firmware takes 1 to 32 printable ASCII characters, without spaces"
 
-Record is cli.Cli {
-  battery as "--battery FOLDER"
-  firmware as "--firmware VERSION"
+data RecordGrace {
+  grace: Duration = 10s,  // how long to read on after SIGTERM or SIGINT
 }
 
 data Report {
@@ -155,19 +153,20 @@ fn path_of(name: FileName, words: [Setting]) -> Path {
   "{word}"
 }
 
+fn Keeper.setup(self, file: FileName, words: [Setting]) -> Setup {
+  Setup {
+    path: path_of(file, words),
+    version: @firmware.map(word => Version(word.text())),
+    gauge_folder: @battery.map(name => path_of(name, words)),
+  }
+}
+
 fn perform(action: Action, words: [Setting]) -> u8 {
   match action {
     :init(file, options) => init(path_of(file, words), options)
-    :run(file, program, arguments, options) => {
-      battery = options.battery.map(name => path_of(name, words))
-      version = options.firmware.map(word => Version(word.text()))
-      supervisor.run(path_of(file, words), version, battery, options.grace, program, arguments)
-    }
-    :record(file, options) => {
-      battery = options.battery.map(name => path_of(name, words))
-      version = options.firmware.map(word => Version(word.text()))
-      listener.record(path_of(file, words), version, battery, options.grace)
-    }
+    :run(file, program, arguments, options) =>
+      supervisor.run(options.setup(file, words), options.stopping.grace, program, arguments)
+    :record(file, options) => listener.record(options.setup(file, words), options.stopping.grace)
     :report(file, options) => report(path_of(file, words), options)
     :retire(file, run) => retire(path_of(file, words), run)
   }

@@ -13,12 +13,15 @@ import ./startup
 // Each note waits for the disk, so a small read keeps a flood of lines from delaying a signal.
 pub const chunk_bytes = 1024
 
+// Where a run is noted, which version it's put down to, and where its battery is read.
+pub data Setup { path: Path, version: Version? = none, gauge_folder: Path? = none }
+
 pub type Session { parser: Parser, battery: BatteryWatch, book: Notebook }
 
-pub fn start(path: Path, version: Version?, gauge_folder: Path?) -> Session {
+pub fn start(setup: Setup) -> Session {
   now = machine.time_since_boot()
-  started = startup.start_run(path, version)
-  battery = BatteryWatch.new(gauge_folder, started.low_battery, now)
+  started = startup.start_run(setup.path, setup.version)
+  battery = BatteryWatch.new(setup.gauge_folder, started.low_battery, now)
   Session { parser: Parser.new(), battery, book: Notebook.new(started) }
 }
 

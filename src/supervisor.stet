@@ -6,11 +6,10 @@ import sockets
 import tasks
 import unix { SignalKind }
 import ./ending
-import ./firmware { Version }
 import ./launcher { Launch, Outcome, Program }
 import ./machine
 import ./notes { Event }
-import ./session { Session }
+import ./session { Session, Setup }
 import ./startup
 
 // Whoever signals the keeper means the program.
@@ -143,20 +142,13 @@ fn supervise(
 
 // Returns the program's exit code. As in a shell, that's 127 if it's missing, and 126 if it can't
 // be run for another reason.
-pub fn run(
-  path: Path,
-  version: Version?,
-  battery: Path?,
-  grace: Duration,
-  program: Text,
-  arguments: [Text],
-) -> u8 {
-  claim before io.open_to_write(opened) { identical(opened, path) }
-  claim before startup.start_run(_, given) { given == version }
+pub fn run(setup: Setup, grace: Duration, program: Text, arguments: [Text]) -> u8 {
+  claim before io.open_to_write(opened) { identical(opened, setup.path) }
+  claim before startup.start_run(_, given) { given == setup.version }
 
   sockets.receive_signals(forwarded, signals => {
     :ok(pipe, notes_end) = Exec.pipe() else fail error.other("a pipe can't be made")
-    current = session.start(path, version, battery)
+    current = session.start(setup)
     early = waiting(signals)
     supervise(current, launcher.start(program, arguments, pipe, notes_end), grace, early, signals)
   })

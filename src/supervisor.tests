@@ -19,7 +19,7 @@ fn keeper_main() -> u8 {
     _ = Net.write(notes_end, io.read("lines"))
     launch = launcher.start("tracker", [], pipe, notes_end)
     expect launch is :running(_)
-    supervise(session.start("notes", none, none), launch, grace, [], signals)
+    supervise(session.start(Setup { path: "notes" }), launch, grace, [], signals)
   }) catch e {
     panic("{e}")
   }
