@@ -171,12 +171,25 @@ pub spec fn Catalog.credits(
 // Whether a group is as it was, apart from its counts by version.
 spec fn Group.is_as(self, was: Group) -> Bool { self == Group { ..was, by_release: @by_release } }
 
+// Returns how many runs of this cause found no room for their group.
+pub fn Catalog.ungrouped_count_of(self, cause: Cause) -> Int {
+  claim result == @runs_without_group(cause)
+
+  @ungrouped.get(cause) else 0
+}
+
+pub fn Catalog.retired_count_of(self, cause: Cause) -> Int {
+  claim result == @runs_retired(cause)
+
+  @retired.get(cause) else 0
+}
+
 // Returns how many runs ended for this cause, with or without a group.
 pub fn Catalog.count_of(self, cause: Cause) -> Int {
   claim result == @runs_with_cause(cause)
 
   grouped = @groups.filter(group => group.signature.ending.cause() == cause)
-  grouped.sum(group => group.count) + (@ungrouped.get(cause) else 0) + (@retired.get(cause) else 0)
+  grouped.sum(group => group.count) + @ungrouped_count_of(cause) + @retired_count_of(cause)
 }
 
 // Returns the groups with the commonest first, and the orderly shutdowns last.

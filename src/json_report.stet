@@ -160,13 +160,13 @@ fn release_view(release: Release) -> ReleaseView {
 // Returns one line, so that the reports of many devices can go in one file.
 pub fn render(seen: Snapshot) -> Text {
   counted = seen.catalog
-  retired = tally(cause => counted.retired.get(cause) else 0)
+  retired = tally(cause => counted.retired_count_of(cause))
   releases = counted.listed().map(release_view)
   report = Report {
     runs: counted.total,
     causes: tally(cause => counted.count_of(cause)),
     groups: counted.ranked_groups().map(group => group_view(group, counted.versions_of(group))),
-    ungrouped: tally(cause => counted.ungrouped.get(cause) else 0),
+    ungrouped: tally(cause => counted.ungrouped_count_of(cause)),
     retired: if retired.is_empty() { none } else { retired },
     firmware: if releases.is_empty() { none } else { releases },
     uncounted: seen.uncounted.map(uncounted_view),

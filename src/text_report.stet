@@ -81,11 +81,11 @@ pub fn render(seen: Snapshot) -> Text {
   if counted.total > 0 { out += ": {tally(cause => counted.count_of(cause))}" }
   out += "\n"
   if not counted.ungrouped.is_empty() {
-    out += "With no room for a group: {tally(cause => counted.ungrouped.get(cause) else 0)}\n"
+    out += "With no room for a group: {tally(cause => counted.ungrouped_count_of(cause))}\n"
   }
 
   if not counted.retired.is_empty() {
-    out += "Retired: {tally(cause => counted.retired.get(cause) else 0)}\n"
+    out += "Retired: {tally(cause => counted.retired_count_of(cause))}\n"
   }
 
   for release in counted.listed() {
