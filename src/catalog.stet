@@ -297,77 +297,76 @@ fn Catalog.count_version(edit self, signature: Signature, version: Version) {
   proof totals_stay(@groups, old @groups)
 }
 
+// Whether one more run is counted under its cause: in its own group if there was room, and
+// otherwise without a group.
+pub spec fn Catalog.counts_once(self, was: Catalog, signature: Signature) -> Bool {
+  own = signature.ending.cause()
+  has_room = was.has_room_for(signature)
+  (every kind: Signature {
+    @runs_in_group(kind) == was.runs_in_group(kind) + Int(kind == signature and has_room)
+  })
+    and (every cause: Cause {
+      @runs_without_group(cause)
+        == was.runs_without_group(cause) + Int(cause == own and not has_room)
+    })
+    and every cause: Cause {
+      @runs_with_cause(cause) == was.runs_with_cause(cause) + Int(cause == own)
+    }
+}
+
+// Whether every group still has its first example, and all but the run's own have their counts.
+// They only give up a latest example to a new group, and only if no place was free.
+pub spec fn Catalog.spares_groups(self, was: Catalog, signature: Signature) -> Bool {
+  needs_place = was.example_count() >= was.capacity
+    and not was.groups.any(group => group.signature == signature)
+  @example_count() >= was.example_count()
+    and @groups.size >= was.groups.size
+    and every at, earlier in was.groups {
+      group = @groups[at]
+      group.signature == earlier.signature
+        and group.first == earlier.first
+        and (earlier.signature == signature
+          or if needs_place { group.count == earlier.count } else { group.is_as(earlier) })
+    }
+}
+
+// Whether the run, if it has a group, is that group's last, and is kept as an example if a place
+// was free.
+pub spec fn Catalog.keeps(self, was: Catalog, signature: Signature, example: Example) -> Bool {
+  if not @groups.any(group => group.signature == signature) { return true }
+  @ungrouped == was.ungrouped and any group in @groups {
+    group.signature == signature
+      and group.last_run == @total
+      and (was.example_count() == @capacity or group.first == example or group.latest == example)
+  }
+}
+
+// Whether no example is made up, or moved to another group.
+pub spec fn Catalog.gains_only(self, was: Catalog, signature: Signature, example: Example) -> Bool {
+  every kind: Signature {
+    every kept: Example {
+      not @shows(kind, kept) or was.shows(kind, kept) or (kind == signature and kept == example)
+    }
+  }
+}
+
 // Counts the next run. Runs are numbered from 1, and come in order.
 pub fn Catalog.add(edit self, signature: Signature, take example: Example) {
   require example.run == @total + 1
   claim @total == old @total + 1 and @capacity == old @capacity
 
-  // The run is counted in its own group if there's room, and otherwise under its own cause alone.
-  claim every other: Signature {
-    @runs_in_group(other)
-      == (old self).runs_in_group(other)
-        + Int(other == signature and (old self).has_room_for(signature))
-  }
+  // The run is counted once, spares the other groups, and has its own example and version.
+  claim @counts_once(old self, signature)
+  claim @spares_groups(old self, signature)
+  claim @keeps(old self, signature, old example)
+  claim @gains_only(old self, signature, old example)
+  claim @credits(old self, @total, signature, old example.firmware)
 
-  claim every cause: Cause {
-    @runs_with_cause(cause)
-      == (old self).runs_with_cause(cause) + Int(cause == signature.ending.cause())
-  }
-
-  claim every cause: Cause {
-    @runs_without_group(cause)
-      == (old self).runs_without_group(cause)
-        + Int(cause == signature.ending.cause() and not (old self).has_room_for(signature))
-  }
-
-  // No run goes without a group while more than six places have no first example.
-  claim if old @groups.size + 6 < @capacity { @groups.any(group => group.signature == signature) }
-
-  // No example is made up, or moved to another group.
-  claim every kind: Signature {
-    every kept: Example {
-      if @shows(kind, kept) {
-        (old self).shows(kind, kept) or (kind == signature and kept == old example)
-      }
-    }
-  }
-
-  // A second example only gives way to a newer one, or to a new group that needs its place.
-  claim @example_count() >= old @example_count()
-  claim if old @example_count() < @capacity {
-    every at, was in old @groups { was.signature == signature or @groups[at].is_as(was) }
-  }
-
-  // No group is ever dropped or loses its first example, and no other group's count changes.
-  claim @groups.size >= old @groups.size and every at, was in old @groups {
-    @groups[at].signature == was.signature
-      and @groups[at].first == was.first
-      and (was.signature == signature or @groups[at].count == was.count)
-  }
-
-  // A repeat of a known incident takes nothing at all from the other groups.
-  claim if (old @groups).any(group => group.signature == signature) {
-    every at, was in old @groups { was.signature == signature or @groups[at].is_as(was) }
-  }
-
-  // The first run of each cause gets a group, whatever came before it.
+  // The first run of each cause gets a group, whatever came before it. This would catch a slip that
+  // the code and `has_room_for` shared.
   claim if not has_group_for(old @groups, signature.ending.cause()) {
     @groups.any(group => group.signature == signature and group.first == old example)
   }
-
-  // The run is counted in its own group, if there is one, and is kept while there's a free place.
-  claim if @groups.any(group => group.signature == signature) {
-    @ungrouped == old @ungrouped and any group in @groups {
-      group.signature == signature
-        and group.last_run == @total
-        and (old @example_count() == @capacity
-          or group.first == old example
-          or group.latest == old example)
-    }
-  }
-
-  // The run is put down to its own version, and to no other.
-  claim @credits(old self, @total, signature, old example.firmware)
 
   own_version = copy example.firmware
   is_full = @example_count() == @capacity
@@ -385,22 +384,7 @@ pub fn Catalog.add(edit self, signature: Signature, take example: Example) {
   }
 
   @total += 1
-  prove every other: Signature {
-    @runs_in_group(other)
-      == (old self).runs_in_group(other)
-        + Int(other == signature and (old self).has_room_for(signature))
-  }
-
-  prove every kind: Cause {
-    @runs_with_cause(kind) == (old self).runs_with_cause(kind) + Int(kind == cause)
-  }
-
-  prove every kind: Cause {
-    @runs_without_group(kind)
-      == (old self).runs_without_group(kind)
-        + Int(kind == cause and not (old self).has_room_for(signature))
-  }
-
+  prove @counts_once(old self, signature)
   prove @example_count() >= old @example_count()
   if own_version is some(version) { @count_version(signature, version) }
 }
