@@ -19,9 +19,9 @@
     export didn't have. A kill or a power cut leaves it wholly done or not done.
 11. A count of a repeated line never says more lines than the program wrote, and the one that ends a
     streak is exact. A streak never hides how a run ended, when the keeper saw it end.
-12. A reading from before a sleep of over ten minutes is never blamed for a reset that comes over two
-    seconds after waking. The exception is a `battery` line that's written just as the sleep begins,
-    too late for an idle keeper to read it, which stays trusted.
+12. A reading from before a sleep of over ten minutes is never blamed for a reset that comes over
+    two seconds after waking. The exception is a `battery` line that's written just as the sleep
+    begins, too late for an idle keeper to read it, which stays trusted.
 
 ## Other rules
 
@@ -40,9 +40,9 @@
 ### Repeated lines
 - A streak's count includes its first line, and blank lines don't interrupt it. Any other note ends
   it, even the keeper's own. The final count comes first, unless it's 1 or has just been noted.
-- Once an `end` finishes no activity that's still in the slots, its repeats are counted from the last
-  one that got a note. The mark that `run` writes for its program isn't a line, so it's never counted
-  with the program's own.
+- Once an `end` finishes no activity that's still in the slots, its repeats are counted from the
+  last one that got a note. The mark that `run` writes for its program isn't a line, so it's never
+  counted with the program's own.
 - A count has the time at which it was noted, and is replaced as any note is.
 
 ### The battery
@@ -65,25 +65,25 @@
   descriptor 3, so a program that writes just that and then exits counts as not started.
 - A signal from before the program was started is always passed on, even from a key. The program is
   killed if its keeper is.
-- `run`'s grace begins when the latest SIGTERM or SIGINT is passed on, or for Ctrl-C when it's noted,
-  and goes on while the device sleeps. The keeper does nothing to the program when it runs out. A
-  later exit is judged as if nobody had asked, and with no mark, even code 0 is `exited`. Requests
-  are always noted, and a program's own mark never lapses.
+- `run`'s grace begins when the latest SIGTERM or SIGINT is passed on, or for Ctrl-C when it's
+  noted, and goes on while the device sleeps. The keeper does nothing to the program when it runs
+  out. A later exit is judged as if nobody had asked, and with no mark, even code 0 is `exited`.
+  Requests are always noted, and a program's own mark never lapses.
 - A request to stop counts if the keeper finds it at the same look as the program's end, though it
-  can't be passed on, since Ctrl-C reaches both and the program may be the first to react. The keeper
-  looks after each 1,024 bytes of lines, so a clean exit just before a request, behind a backlog, is
-  orderly. A later request changes nothing.
-- `record` exits with 0 at the end of its input, or with 143 or 130 if its grace runs out, which only
-  counts time awake. That counts as the end of its input, and so does a read that fails, so neither
-  is a flat battery.
+  can't be passed on, since Ctrl-C reaches both and the program may be the first to react. The
+  keeper looks after each 1,024 bytes of lines, so a clean exit just before a request, behind a
+  backlog, is orderly. A later request changes nothing.
+- `record` exits with 0 at the end of its input, or with 143 or 130 if its grace runs out, which
+  only counts time awake. That counts as the end of its input, and so does a read that fails, so
+  neither is a flat battery.
 
 ### Counts and examples
 - A start that dies while examining the previous run is a run too, and the next start counts it as
   unknown. One that dies before its first write leaves nothing to count.
 - Incidents are only similar if they have the same ending, down to the signal or the exit code. The
   example of a run with damaged notes lists the activities that have no `end`, under a warning.
-- A new group that finds every place taken gets a latest example's: the orderly shutdowns' first, and
-  then that of the group that has been quiet longest.
+- A new group that finds every place taken gets a latest example's: the orderly shutdowns' first,
+  and then that of the group that has been quiet longest.
 - A version that leaves the list loses its counts within the groups too, but its runs stay in the
   totals, and its examples keep their version. A version's counts by cause include ungrouped and
   retired runs.
@@ -109,10 +109,10 @@
   the counts, the other copy is used. In the unused end of a copy, it loses nothing.
 - A bad block is assumed to refuse a write to only part of it, and to read again once it's written
   whole. A start mends one even in an unused end, and fails if the disk refuses that write too.
-- Any change to the first block, even to its unused end, is damage. Only a start mends it, and if the
-  disk refuses that, the start warns and goes on.
+- Any change to the first block, even to its unused end, is damage. Only a start mends it, and if
+  the disk refuses that, the start warns and goes on.
 - A file with a bad header is only taken for a note file if an intact copy of the counts has a spare
   header, which gives that copy's place and the file's exact size. `init`, each start and each
   `retire` write the spares. To start afresh from a file that's refused, remove it and run `init`.
-- The space is reserved by writing it. A file system that never overwrites in place, such as Btrfs or
-  UBIFS, still needs a little free room.
+- The space is reserved by writing it. A file system that never overwrites in place, such as Btrfs
+  or UBIFS, still needs a little free room.
